@@ -1,0 +1,16 @@
+# Notes
+
+## Open questions
+SPEC.md is a short brief, so the cards, the prices and the scoring are ours. Two of its phrases can be read in more than one way.
+
+- **How does a bout "teach your rival some of your moves"?** Cards may only enter a deck in four ways, and not every bout has a swap. So a lesson is an offer: after each bout, each side may buy the other's best moves from that bout at a discount.
+- **May the computer work out your hand by counting?** It could, if your draw pile ever ran out. We take "never knows" strictly, and shuffle the discards back in while there are still cards to draw.
+
+## Rules that must always hold
+1. A card enters or leaves my deck only through a purchase, a removal, a swap or a bruise, and each of those is in the log.
+2. Shuffling never loses or duplicates one of my cards.
+3. The computer may count my cards, but it never knows my hand, my draw order or the move that I'm about to reveal.
+4. Equal shoves always lock horns and swap owners, and nothing else does. A clash treats both of us alike.
+5. Only a defeat bruises me, and a bruise never wins me anything.
+6. Nobody spends ferns that they don't have, and a refused command costs me nothing.
+7. I always have a full hand to play from, and the season ends with a report that matches both decks.
