@@ -1,0 +1,101 @@
+// One side's deck, as it's spread over a hand, a draw pile and a discard pile. The draw pile is
+// private, so no other module can read its order.
+import random
+import ./cards { Card }
+
+pub const hand_size = 3
+
+// If the draw pile ran out, counting the discards would give the hand away.
+const min_draw_size = 2
+
+// Enough for a hand, a draw pile, and a discard to shuffle back in.
+pub const min_deck_size = hand_size + min_draw_size + 1
+
+// A position in the hand.
+pub type Slot = Int where 0 <= it < hand_size
+
+pub type Piles {
+  pub readonly hand: List<Card>,
+  draw: List<Card>,
+  pub readonly discards: List<Card>,
+  rng: random.Rng,
+}
+  claim @hand.size == hand_size and @draw.size >= min_draw_size
+  claim @hand.size + @draw.size + @discards.size >= min_deck_size
+
+// How many of this card the deck has, wherever they are.
+pub spec fn Piles.copies(self, card: Card) -> Int {
+  @hand.count_of(card) + @draw.count_of(card) + @discards.count_of(card)
+}
+
+pub fn Piles.size(self) -> Int { @hand.size + @draw.size + @discards.size }
+
+// Shuffles the cards, and deals a hand.
+pub fn Piles.new(take deck: List<Card>, take rng: random.Rng) -> Piles {
+  require deck.size >= min_deck_size
+  claim every card: Card { result.copies(card) == (old deck).count_of(card) }
+
+  rng.shuffle(edit deck)
+  draw = deck.split_off(hand_size)
+  Piles { hand: deck, draw, discards: [], rng }
+}
+
+// The whole deck.
+pub fn Piles.cards(self) -> List<Card> {
+  claim every card: Card { result.count_of(card) == @copies(card) }
+
+  in_table_order(@hand + @draw + @discards)
+}
+
+// What an opponent can count: the cards that are either in the hand or still to be drawn.
+pub fn Piles.unseen(self) -> List<Card> { in_table_order(@hand + @draw) }
+
+fn in_table_order(cards: [Card]) -> List<Card> {
+  claim is_permutation(result, cards)
+
+  cards.sorted_by(card => Int(card))
+}
+
+// Gathers all the cards, shuffles them and deals a new hand.
+pub fn Piles.redeal(edit self) {
+  claim every card: Card { @copies(card) == (old self).copies(card) }
+
+  self = Piles(@cards(), @rng)
+}
+
+// Plays the card in this slot, and draws another. `discarded` goes on the discard pile, and is the
+// played card unless that was swapped.
+pub fn Piles.play(edit self, slot: Slot, discarded: Card) {
+  claim every card: Card {
+    @copies(card)
+      == (old self).copies(card) - Int(card == (old @hand)[slot]) + Int(card == discarded)
+  }
+
+  @hand[slot] = @draw.pop() else panic("the draw pile never runs out")
+  @discards.push(discarded)
+  if @draw.size < min_draw_size {
+    @draw.extend(@discards)
+    @discards.clear()
+    @rng.shuffle(edit @draw)
+  }
+}
+
+pub fn Piles.add(edit self, added: Card) {
+  claim every card: Card {
+    @copies(card) == (old self).copies(card) + Int(card == added)
+  }
+
+  @discards.push(added)
+}
+
+// Removes one copy of the card, and deals again from what's left.
+pub fn Piles.remove(edit self, removed: Card) {
+  require @cards().has(removed), @size() > min_deck_size
+  claim every card: Card {
+    @copies(card) == (old self).copies(card) - Int(card == removed)
+  }
+
+  var deck = @cards()
+  _ = deck.remove(deck.find(removed) else panic("the deck has the card"))
+  self = Piles(deck, @rng)
+}

@@ -1,0 +1,48 @@
+const six: List<Card> = [:nudge, :jab, :shove, :hook, :trip, :strut]
+
+type Step = play(Slot) | swap(Slot, Card) | add(Card) | remove(Card) | redeal
+
+test "the piles hold the same cards as a plain list" (seed: u8, steps: List<Step>) {
+  var piles = Piles(six, random.new(seed)), model = copy six
+  for step in steps {
+    match step {
+      :play(slot) => piles.play(slot, piles.hand[slot])
+      :swap(slot, card) => {
+        model[model.find(piles.hand[slot]) else panic("the hand comes from the deck")] = card
+        piles.play(slot, card)
+      }
+      :add(card) => {
+        model.push(card)
+        piles.add(card)
+      }
+      :remove(card) => if model.size > 6 and model.find(card) is some(at) {
+        _ = model.remove(at)
+        piles.remove(card)
+      }
+      :redeal => piles.redeal()
+    }
+
+    expect piles.cards() == model.sorted_by(card => Int(card))
+    expect piles.hand.size == 3 and piles.unseen().size >= 5
+  }
+}
+
+test "played cards come round again" {
+  var piles = Piles(six, random.new(1)), played = Set<Card>()
+  for turn in 0..60 {
+    played.add(piles.hand[turn % 3])
+    piles.play(turn % 3, piles.hand[turn % 3])
+  }
+
+  expect played == Set.of(six)
+}
+
+test "each deal is shuffled afresh" {
+  var piles = Piles(six, random.new(1)), hands = Set<List<Card>>()
+  for _ in 0..2000 {
+    piles.redeal()
+    hands.add(piles.hand)
+  }
+
+  expect hands.size == 6 * 5 * 4
+}
