@@ -90,7 +90,7 @@ pub fn Piles.add(edit self, added: Card) {
 
 // Removes one copy of the card, and deals again from what's left.
 pub fn Piles.remove(edit self, removed: Card) {
-  require @cards().has(removed), @size() > min_deck_size
+  proved require @copies(removed) > 0, @size() > min_deck_size
   claim every card: Card {
     @copies(card) == (old self).copies(card) - Int(card == removed)
   }

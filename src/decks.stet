@@ -1,0 +1,109 @@
+// Both decks, and the log of every card that has entered or left one. Other modules can only change
+// a deck through these methods.
+import random
+import ./cards { Card }
+import ./clash
+import ./piles { Piles, Slot, min_deck_size }
+import ./sides { Both, Side }
+
+pub type Change =
+  | purchase(Side, Card)
+  | removal(Side, Card)
+  | swap(Both<Card>)  // The card that each side gave up.
+  | bruise(Side)
+
+pub type Decks {
+  pub readonly first: Both<List<Card>>,
+  pub readonly piles: Both<Piles>,
+  pub readonly log: List<Change>,
+}
+  // Each deck is exactly its first cards, with the logged changes.
+  claim every side: Side, card: Card {
+    @copies(side, card)
+      == @first.of(side).count_of(card) + @log.sum(change => change.gain(side, card))
+  }
+
+pub spec fn Decks.copies(self, side: Side, card: Card) -> Int { @piles.of(side).copies(card) }
+
+// How many copies of the card this change adds to a side's deck, which is negative for a loss.
+pub spec fn Change.gain(self, side: Side, card: Card) -> Int {
+  match self {
+    :purchase(buyer, bought) => Int(buyer == side and bought == card)
+    :removal(owner, removed) => -Int(owner == side and removed == card)
+    :swap(given) => Int(given.of(side.other()) == card) - Int(given.of(side) == card)
+    :bruise(loser) => Int(loser == side and card == :bruise)
+  }
+}
+
+// Each deck has its own generator, so that one side's shuffles never affect the other's.
+pub fn Decks.new(first: Both<List<Card>>, edit rng: random.Rng) -> Decks {
+  require first.you.size >= min_deck_size, first.rival.size >= min_deck_size
+  claim result.first == first and result.log.is_empty()
+
+  you = Piles(first.you, random.new(rng.next()))
+  rival = Piles(first.rival, random.new(rng.next()))
+  Decks { first, piles: Both { you, rival }, log: [] }
+}
+
+pub fn Decks.cards(self, side: Side) -> List<Card> {
+  claim every card: Card { result.count_of(card) == @copies(side, card) }
+
+  @piles.of(side).cards()
+}
+
+pub fn Decks.redeal(edit self) {
+  claim @first == old @first and @log == old @log
+
+  @piles.you.redeal()
+  @piles.rival.redeal()
+}
+
+// Plays a card from each hand, and returns them. Each goes to its owner's discards, or to the other
+// side's if they lock horns.
+pub fn Decks.play(edit self, slots: Both<Slot>) -> Both<Card> {
+  claim every side: Side {
+    result.of(side) == (old @piles).of(side).hand[slots.of(side)]
+  }
+
+  claim @first == old @first
+
+  // Equal shoves swap owners, and no other cards do.
+  spec are_equal_shoves = result.you.kind == :shove
+    and result.rival.kind == :shove
+    and result.you.force == result.rival.force
+  claim @log == if are_equal_shoves { old @log + [:swap(result)] } else { old @log }
+
+  played = Both { you: @piles.you.hand[slots.you], rival: @piles.rival.hand[slots.rival] }
+  if clash.locks_horns(played.you, played.rival) {
+    @piles.you.play(slots.you, played.rival)
+    @piles.rival.play(slots.rival, played.you)
+    @log.push(:swap(played))
+  } else {
+    @piles.you.play(slots.you, played.you)
+    @piles.rival.play(slots.rival, played.rival)
+  }
+
+  played
+}
+
+pub fn Decks.purchase(edit self, side: Side, card: Card) {
+  claim @first == old @first and @log == old @log + [:purchase(side, card)]
+
+  @piles.of(side).add(card)
+  @log.push(:purchase(side, card))
+}
+
+pub fn Decks.remove(edit self, side: Side, card: Card) {
+  proved require @copies(side, card) > 0, @piles.of(side).size() > min_deck_size
+  claim @first == old @first and @log == old @log + [:removal(side, card)]
+
+  @piles.of(side).remove(card)
+  @log.push(:removal(side, card))
+}
+
+pub fn Decks.bruise(edit self, side: Side) {
+  claim @first == old @first and @log == old @log + [:bruise(side)]
+
+  @piles.of(side).add(:bruise)
+  @log.push(:bruise(side))
+}

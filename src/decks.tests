@@ -1,0 +1,31 @@
+// Every card in a deck is the same, so the first clash is known.
+fn decks_of(yours: Card, rivals: Card) -> Decks {
+  var rng = random.new(1)
+  Decks(Both { you: List.filled(6, yours), rival: List.filled(6, rivals) }, edit rng)
+}
+
+test "equal shoves swap owners" {
+  var decks = decks_of(:shove, :hook)
+  expect decks.play(Both { you: 0, rival: 2 }) == Both<Card> { you: :shove, rival: :hook }
+  expect cards.listing(decks.cards(:you)) == "shove x5, hook"
+  expect cards.listing(decks.cards(:rival)) == "shove, hook x5"
+  expect decks.log == [:swap(Both { you: :shove, rival: :hook })]
+}
+
+test "other cards stay with their owners" {
+  var decks = decks_of(:shove, each(Card.ram, Card.nudge, Card.trip, Card.strut, Card.bruise))
+  _ = decks.play(Both { you: 0, rival: 0 })
+  expect decks.cards(:you) == decks.first.you and decks.cards(:rival) == decks.first.rival
+  expect decks.log.is_empty()
+}
+
+test "purchases, removals and bruises are logged in order" {
+  var decks = decks_of(:shove, :strut)
+  decks.purchase(:you, :charge)
+  decks.bruise(:rival)
+  decks.remove(:you, :shove)
+  decks.redeal()
+  expect cards.listing(decks.cards(:you)) == "shove x5, charge"
+  expect cards.listing(decks.cards(:rival)) == "strut x6, bruise"
+  expect decks.log == [:purchase(:you, :charge), :bruise(:rival), :removal(:you, :shove)]
+}
