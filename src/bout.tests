@@ -1,0 +1,33 @@
+fn bout_of(clashes: [(Card, Card)]) -> Bout {
+  var bout = Bout()
+  for (you, rival) in clashes { bout.record(Both { you, rival }) }
+  bout
+}
+
+// Adds clashes in which nothing happens, up to the bout's full length.
+fn full_bout_of(clashes: [(Card, Card)]) -> Bout {
+  bout_of(clashes + List.filled(8 - clashes.size, (Card.trip, Card.trip)))
+}
+
+test "whoever is ahead after eight clashes wins, and the loser takes a bruise" {
+  bout = full_bout_of([(:nudge, :strut), (:trip, :flare)])
+  expect bout.verdict() == :win(:you)
+  expect bout.total_hearts(:you) == 6 and bout.total_hearts(:rival) == 4
+  expect Verdict.win(:you).bruises(:rival) == 1 and Verdict.win(:you).bruises(:you) == 0
+}
+
+test "a lead of seven paces ends the bout at once, with two bruises" {
+  expect bout_of([(:charge, :trip)]).verdict() is none
+  expect bout_of([(:charge, :trip), (:bruise, :nudge)]).verdict() == :rout(:rival)
+  expect Verdict.rout(:rival).bruises(:you) == 2
+}
+
+test "a level bout is a draw, whoever displayed better" {
+  bout = full_bout_of([(:ram, :shove), (:strut, :shove), (:flare, :strut)])
+  expect bout.verdict() == :draw
+  expect bout.total_hearts(:you) == 4 and bout.total_hearts(:rival) == 2
+}
+
+test "the hearts for a win wait until the bout is over" {
+  expect bout_of([(:charge, :strut)]).total_hearts(:you) == 0
+}
