@@ -48,10 +48,33 @@ pub fn Piles.cards(self) -> List<Card> {
 }
 
 // What an opponent can count: the cards that are either in the hand or still to be drawn.
-pub fn Piles.unseen(self) -> List<Card> { in_table_order(@hand + @draw) }
+pub fn Piles.unseen(self) -> List<Card> {
+  claim every card: Card {
+    result.count_of(card) == @copies(card) - @discards.count_of(card)
+  }
+
+  claim is_in_table_order(result)
+
+  // It always has more cards than the hand.
+  claim result.size >= hand_size + min_draw_size
+
+  in_table_order(@hand + @draw)
+}
+
+pub spec fn is_in_table_order(cards: [Card]) -> Bool {
+  every i in 1..cards.size { Int(cards[i - 1]) <= Int(cards[i]) }
+}
+
+pub proof fn has_one_table_order(a: [Card], b: [Card]) {
+  require is_in_table_order(a), is_in_table_order(b)
+  require every card: Card { a.count_of(card) == b.count_of(card) }
+  claim a == b
+
+  permutation_sorted(a, b, (x, y) => Int(x) < Int(y))
+}
 
 fn in_table_order(cards: [Card]) -> List<Card> {
-  claim is_permutation(result, cards)
+  claim is_permutation(result, cards) and is_in_table_order(result)
 
   cards.sorted_by(card => Int(card))
 }
