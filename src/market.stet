@@ -1,0 +1,108 @@
+// What a side may add or drop between bouts, and what that costs.
+import random
+import ./bout { Bout }
+import ./cards { Card }
+import ./decks { Decks }
+import ./piles { min_deck_size }
+import ./sides { Side }
+
+pub const income = 5
+pub const drop_price = 2
+pub const lesson_discount = 2
+const stock_size = 3
+const max_lessons = 2
+
+pub type Order = buy(Card) | drop(Card)
+pub type Refusal = not_on_offer | not_in_deck | deck_too_small | too_few_ferns(Int)
+
+// One side's ferns, and the cards that it may buy, once each, before the next bout.
+pub type Stall {
+  pub readonly ferns: Size = 0,
+  pub readonly offers: List<Card> = [],
+  pub readonly lessons: List<Card> = [],  // These offers are cheaper.
+}
+
+pub fn Stall.new() -> Stall { Stall {} }
+
+// Draws the cards that both sides are offered after a bout.
+pub fn draw_stock(edit rng: random.Rng) -> List<Card> {
+  rng.sample(Card.all.filter(card => card != :bruise), stock_size)
+}
+
+// The best moves that the other side used in this bout, going by their prices.
+pub fn lessons_from(bout: Bout, pupil: Side) -> List<Card> {
+  var shown = Card.all.filter(card => {
+    card != :bruise and bout.clashes.any(played => played.of(pupil.other()) == card)
+  })
+
+  shown.sort_by(card => -card.price)
+  shown.truncate(max_lessons)
+  shown
+}
+
+// Pays the side its ferns, and replaces its offers.
+pub fn Stall.restock(edit self, stock: [Card], lessons: [Card]) {
+  claim @ferns == old @ferns + income
+
+  @ferns += income
+  @lessons = lessons
+  @offers = lessons + stock.filter(card => not lessons.has(card))
+}
+
+pub fn Stall.price(self, order: Order) -> Int {
+  claim if order != :buy(:bruise) { result >= 1 }
+
+  match order {
+    :buy(card) if @lessons.has(card) => max(card.price - lesson_discount, 1)
+    :buy(card) => card.price
+    :drop(_) => drop_price
+  }
+}
+
+pub fn Stall.refusal(self, deck: [Card], order: Order) -> Refusal? {
+  match order {
+    :buy(card) if not @offers.has(card) => :not_on_offer
+    :drop(card) if not deck.has(card) => :not_in_deck
+    :drop(_) if deck.size <= min_deck_size => :deck_too_small
+    _ if @price(order) > @ferns => :too_few_ferns(@price(order))
+    else => none
+  }
+}
+
+// Every order that wouldn't be refused.
+pub fn Stall.possible_orders(self, deck: [Card]) -> List<Order> {
+  orders = @offers.map(card => Order.buy(card)) + Card.all.map(card => Order.drop(card))
+  orders.filter(order => @refusal(deck, order) is none)
+}
+
+// Carries out an order for the side that owns this stall, or fails with a Refusal.
+pub fn Stall.place(edit self, edit decks: Decks, side: Side, order: Order) {
+  claim succeeds
+    == ((old self).price(order) <= old @ferns and match order {
+      :buy(card) => (old @offers).has(card)
+      :drop(card) =>
+        (old decks).copies(side, card) > 0 and (old decks).piles.of(side).size() > min_deck_size
+    })
+
+  claim if fails { identical(self, old self) and identical(decks, old decks) }
+  claim if succeeds { @ferns == old @ferns - (old self).price(order) }
+  claim if succeeds {
+    match order {
+      :buy(card) => decks.log == old decks.log + [:purchase(side, card)] and not @offers.has(card)
+      :drop(card) => decks.log == old decks.log + [:removal(side, card)]
+    }
+  }
+
+  claim decks.first == old decks.first
+
+  if @refusal(decks.cards(side), order) is some(refusal) { fail refusal }
+
+  @ferns -= @price(order)
+  match order {
+    :buy(card) => {
+      @offers.retain(offer => offer != card)
+      decks.purchase(side, card)
+    }
+    :drop(card) => decks.remove(side, card)
+  }
+}
