@@ -1,0 +1,86 @@
+// How the computer shops: it tries out each order in simulated bouts. It's given the lists of both
+// decks, and shuffles its own copies of them.
+import random
+import ./bout { Bout }
+import ./cards { Card }
+import ./decks { Decks }
+import ./market { Order, Stall }
+import ./sides { Both }
+import ./tactics
+import ./view { View }
+
+// How many bouts to simulate for each order.
+pub type Effort = Int where it >= 1
+pub const full_effort = 600
+
+// Below this gain in hearts per bout for each fern, the ferns are better saved.
+const min_gain_per_fern = 0.08
+
+// An order, and how many more hearts a bout it was worth than leaving the deck alone.
+pub data Trial { order: Order, gain: F64 }
+
+// Tries every order that the stall would accept.
+pub fn try_orders(
+  stall: Stall,
+  mine: [Card],
+  theirs: [Card],
+  effort: Effort,
+  edit rng: random.Rng,
+) -> List<Trial> {
+  orders = stall.possible_orders(mine)
+  if orders.is_empty() { return [] }
+
+  // Every deck is tried on the same seeds, so that less of a difference is luck.
+  seed = rng.next()
+  baseline = average_margin(mine, theirs, effort, seed)
+  orders.map(order => {
+    Trial { order, gain: average_margin(deck_after(mine, order), theirs, effort, seed) - baseline }
+  })
+}
+
+// The trial that gained the most for its price, or none if nothing was worth it.
+pub fn best_value(trials: [Trial], stall: Stall) -> Trial? {
+  best = try trials.max_by(trial => gain_per_fern(trial, stall))
+  if gain_per_fern(best, stall) >= min_gain_per_fern { best } else { none }
+}
+
+fn gain_per_fern(trial: Trial, stall: Stall) -> F64 { trial.gain / F64(stall.price(trial.order)) }
+
+fn deck_after(deck: [Card], order: Order) -> List<Card> {
+  var changed = copy deck
+  match order {
+    :buy(card) => changed.push(card)
+    :drop(card) => _ = changed.remove(deck.find(card) else panic("the stall accepted this drop"))
+  }
+
+  changed
+}
+
+fn average_margin(mine: [Card], theirs: [Card], effort: Effort, seed: u64) -> F64 {
+  var total = 0.0
+  for index in 0..effort {
+    var rng = random.stream(seed, index)
+    total += simulated_margin(mine, theirs, edit rng)
+  }
+
+  total / F64(effort)
+}
+
+// Plays both sides of a bout, by the real rules, and returns how much better it went for `mine`.
+fn simulated_margin(mine: [Card], theirs: [Card], edit rng: random.Rng) -> F64 {
+  var decks = Decks(Both { you: theirs, rival: mine }, edit rng), bout = Bout()
+  loop {
+    if bout.verdict() is some(verdict) {
+      hearts = bout.total_hearts(:rival) - bout.total_hearts(:you)
+      bruises = verdict.bruises(:you) - verdict.bruises(:rival)
+      traded = worth(decks.cards(:rival)) - worth(mine)
+      return F64(hearts) + tactics.bruise_value * F64(bruises) + tactics.fern_value * F64(traded)
+    }
+
+    you = tactics.choose(View(decks, bout, :you), edit rng)
+    rival = tactics.choose(View(decks, bout, :rival), edit rng)
+    bout.record(decks.play(Both { you, rival }))
+  }
+}
+
+fn worth(deck: [Card]) -> Int { deck.sum(card => Int(card.price)) }

@@ -1,0 +1,27 @@
+fn choice(stock: [Card], mine: [Card], theirs: [Card]) -> Order? {
+  var stall = Stall(), rng = random.new(1)
+  stall.restock(stock, [])
+  best_value(try_orders(stall, mine, theirs, 100, edit rng), stall)?.order
+}
+
+test "it buys what beats the deck that it faces" {
+  tramples = List.filled(6, Card.trample)
+  charges = List.filled(6, Card.charge)
+  expect choice([:trip, :ram], tramples, tramples) == :buy(:ram)
+  expect choice([:trip, :ram], charges, charges) == :buy(:trip)
+}
+
+test "it drops a bruise" {
+  sound: List<Card> = [:nudge, :shove, :hook, :ram, :trip, :flare]
+  expect choice([], sound + [:bruise, :bruise, :bruise], sound) == :drop(:bruise)
+}
+
+test "it saves its ferns when nothing would help" {
+  expect choice([:sidestep], List.filled(6, Card.charge), List.filled(6, Card.strut)) is none
+  expect choice([:charge], List.filled(6, Card.nudge), List.filled(6, Card.strut)) is none
+}
+
+test "equal decks come out about even" {
+  deck: List<Card> = [:nudge, :shove, :hook, :ram, :trip, :flare]
+  expect average_margin(deck, deck, 2000, 1).abs() < 0.5
+}
