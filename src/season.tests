@@ -1,0 +1,141 @@
+fn new_season(seed: u64) -> Season { Season(seed, 3) }
+
+fn finish_bout(edit season: Season) {
+  while season.phase is :fighting { _ = season.play(0) }
+}
+
+// One decision of the player's. The slot is used during a bout, and the order during a break.
+data Decision { slot: Slot, order: Order? }
+
+// Makes these decisions over and over, and checks the season after each.
+fn play_out(edit season: Season, decisions: [Decision], inspect: fn(Season)) {
+  var turn = 0
+  while season.phase is not :over {
+    decision = if decisions.is_empty() {
+      Decision { slot: 0, order: none }
+    } else {
+      decisions[turn % decisions.size]
+    }
+
+    turn += 1
+    if season.phase is :fighting {
+      _ = season.play(decision.slot)
+    } else {
+      if decision.order is some(order) {
+        season.order(order) catch _ {}
+      }
+
+      if turn % 4 == 0 { season.start_next_bout() }
+    }
+
+    inspect(season)
+  }
+}
+
+// Works out a deck from the first one and the log alone.
+fn deck_from_log(season: Season, side: Side) -> List<Card> {
+  var entered = copy first_deck, left = List<Card>()
+  for change in season.decks.log {
+    match change {
+      :purchase(owner, card) => if owner == side { entered.push(card) }
+      :removal(owner, card) => if owner == side { left.push(card) }
+      :bruise(owner) => if owner == side { entered.push(:bruise) }
+      :swap(given) => {
+        left.push(if side == :you { given.you } else { given.rival })
+        entered.push(if side == :you { given.rival } else { given.you })
+      }
+    }
+  }
+
+  for card in left {
+    _ = entered.remove(entered.find(card) else panic("it was never in the deck"))
+  }
+
+  entered.sorted_by(card => Int(card))
+}
+
+test "the log explains both decks all season" (seed: u64, decisions: List<Decision>) {
+  var season = new_season(seed)
+  play_out(edit season, decisions, now => {
+    for side in Side.all { expect now.decks.cards(side) == deck_from_log(now, side) }
+  })
+
+  expect season.outcomes.size == 7
+}
+
+test "each side has one bruise for a defeat, two for a rout, and no others" {
+  var season = new_season(u64(each(0..20)))
+  play_out(edit season, [], _ => {})
+  for side in Side.all {
+    defeats = season.outcomes.count(outcome => outcome.verdict == :win(side.other()))
+    routs = season.outcomes.count(outcome => outcome.verdict == :rout(side.other()))
+    expect season.decks.log.count(change => change == :bruise(side)) == defeats + 2 * routs
+  }
+}
+
+test "the rival's move doesn't depend on the one that you reveal" (seed: u64, slots: List<Slot>) {
+  var season = new_season(seed)
+  for slot in slots {
+    if season.phase is :shopping { season.start_next_bout() }
+    if season.phase is :over { return }
+
+    var other = copy season
+    expect season.play(slot).rival == other.play((slot + 1) % 3).rival
+  }
+}
+
+test "the rival's first move is the same however your deck was shuffled" (seed: u64, shuffle: u64) {
+  var season = new_season(seed), other = new_season(seed), rng = random.new(shuffle)
+
+  // Deal again until the rival has the same hand, which leaves yours to chance.
+  other.decks = Decks(season.decks.first, edit rng)
+  while other.decks.piles.rival.hand != season.decks.piles.rival.hand { other.decks.redeal() }
+  expect season.play(0).rival == other.play(0).rival
+}
+
+test "a bout teaches each side moves that the other played in it" {
+  var season = new_season(u64(each(0..10)))
+  finish_bout(edit season)
+  for side in Side.all {
+    lessons = season.stalls.of(side).lessons
+    shown = season.bout.clashes.map(played => played.of(side.other()))
+    expect not lessons.is_empty() and lessons.all(card => shown.has(card))
+  }
+}
+
+test "the rival pays for what it buys" {
+  var season = new_season(u64(each(0..10)))
+  finish_bout(edit season)
+  spent = season.errands.placed.sum(trial => season.stalls.rival.price(trial.order))
+  expect season.errands.trials > 0 and season.stalls.rival.ferns == 5 - spent
+}
+
+// A finished season whose bouts had these verdicts, and in each of which you won this many struts.
+fn season_with(verdicts: [Verdict], struts: Int) -> Season {
+  var season = new_season(1)
+  season.phase = :over
+  for verdict in verdicts {
+    var bout = Bout()
+    if verdict.winner() is some(winner) {
+      bout.record(
+        if winner == :you {
+          Both { you: Card.nudge, rival: Card.bruise }
+        } else {
+          Both { you: Card.bruise, rival: Card.nudge }
+        }
+      )
+    }
+
+    for _ in 0..struts { bout.record(Both { you: Card.strut, rival: Card.bruise }) }
+    while bout.verdict() is none { bout.record(Both { you: Card.bruise, rival: Card.bruise }) }
+    season.outcomes.push(Outcome { bout, verdict, log_size: 0 })
+  }
+
+  season
+}
+
+test "the mate goes by hearts, and then by wins" {
+  expect season_with([:win(:rival)], struts: 4).favorite() == :you
+  expect season_with([:win(:rival)], struts: 3).favorite() == :rival
+  expect season_with([:win(:rival), :win(:you)], struts: 0).favorite() is none
+}
