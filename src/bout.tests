@@ -10,22 +10,22 @@ fn full_bout_of(clashes: [(Card, Card)]) -> Bout {
 }
 
 test "whoever is ahead after eight clashes wins, and the loser takes a bruise" {
-  bout = full_bout_of([(:nudge, :strut), (:trip, :flare)])
+  bout = full_bout_of([(:nudge, :strut), (:trip, :strut)])
   expect bout.verdict() == :win(:you)
-  expect bout.total_hearts(:you) == 6 and bout.total_hearts(:rival) == 4
+  expect bout.total_hearts(:you) == 6 and bout.total_hearts(:rival) == 3
   expect Verdict.win(:you).bruises(:rival) == 1 and Verdict.win(:you).bruises(:you) == 0
 }
 
 test "a lead of seven paces ends the bout at once, with two bruises" {
-  expect bout_of([(:charge, :trip)]).verdict() is none
-  expect bout_of([(:charge, :trip), (:bruise, :nudge)]).verdict() == :rout(:rival)
+  expect bout_of([(:charge, :trip), (:bruise, :nudge)]).verdict() is none
+  expect bout_of([(:charge, :trip), (:bruise, :shove)]).verdict() == :rout(:rival)
   expect Verdict.rout(:rival).bruises(:you) == 2
 }
 
 test "a level bout is a draw, whoever displayed better" {
   bout = full_bout_of([(:ram, :shove), (:strut, :shove), (:flare, :strut)])
   expect bout.verdict() == :draw
-  expect bout.total_hearts(:you) == 4 and bout.total_hearts(:rival) == 2
+  expect bout.total_hearts(:you) == 6 and bout.total_hearts(:rival) == 3
 }
 
 test "the hearts for a win wait until the bout is over" {

@@ -8,19 +8,19 @@ pub type Stat = Int where 0 <= it <= 9
 pub table Card | kind: Kind | force: Stat | paces: Stat | hearts: Stat | is_steady: Bool
     | price: Stat {
   nudge    | :shove   | 1 | 1 | 0 | false | 1
-  jab      | :shove   | 1 | 2 | 0 | true  | 4
+  jab      | :shove   | 1 | 1 | 0 | true  | 3
   shove    | :shove   | 2 | 2 | 0 | false | 2
-  hook     | :shove   | 2 | 3 | 0 | false | 4
+  hook     | :shove   | 2 | 3 | 0 | false | 3
   trample  | :shove   | 2 | 2 | 0 | true  | 5
   ram      | :shove   | 3 | 2 | 0 | false | 3
-  toss     | :shove   | 3 | 3 | 1 | false | 6
-  charge   | :shove   | 4 | 4 | 0 | false | 6
+  toss     | :shove   | 3 | 3 | 2 | false | 5
+  charge   | :shove   | 4 | 4 | 0 | false | 5
   sidestep | :feint   | 0 | 0 | 0 | false | 2
-  trip     | :feint   | 0 | 2 | 0 | false | 4
-  twirl    | :feint   | 0 | 0 | 2 | false | 5
-  strut    | :display | 0 | 0 | 2 | false | 2
-  bellow   | :display | 0 | 2 | 2 | false | 4
-  flare    | :display | 0 | 0 | 4 | false | 5
+  trip     | :feint   | 0 | 1 | 0 | false | 4
+  twirl    | :feint   | 0 | 0 | 1 | false | 4
+  strut    | :display | 0 | 0 | 3 | false | 2
+  bellow   | :display | 0 | 2 | 3 | false | 4
+  flare    | :display | 0 | 0 | 6 | false | 5
   bruise   | :bruise  | 0 | 0 | 0 | false | 0
 }
 
@@ -63,7 +63,7 @@ pub fn listing(cards: [Card]) -> Text {
   names.join(", ")
 }
 
-expect Card.jab.summary() == "shove, force 1: 2 paces, can't be feinted"
-expect Card.twirl.summary() == "feint: the shove's force in paces, 2 hearts"
+expect Card.jab.summary() == "shove, force 1: 1 pace, can't be feinted"
+expect Card.twirl.summary() == "feint: the shove's force in paces, 1 heart"
 expect listing([:strut, :shove, :nudge, :shove]) == "nudge, shove x2, strut"
 expect listing([]) == "nothing"

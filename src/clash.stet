@@ -38,14 +38,14 @@ claim every a: Card, b: Card {
 test "shoves beat displays, displays beat feints, and feints beat shoves" {
   expect winnings(:hook, :flare) == Winnings { paces: 3 }
   expect winnings(:flare, :hook) == Winnings {}
-  expect winnings(:strut, :trip) == Winnings { hearts: 2 }
+  expect winnings(:strut, :trip) == Winnings { hearts: 3 }
   expect winnings(:trip, :strut) == Winnings {}
-  expect winnings(:trip, :ram) == Winnings { paces: 5 }
+  expect winnings(:trip, :ram) == Winnings { paces: 4 }
   expect winnings(:ram, :trip) == Winnings {}
 }
 
 test "the stronger shove lands, and equal ones lock horns" {
-  expect winnings(:toss, :hook) == Winnings { paces: 3, hearts: 1 }
+  expect winnings(:toss, :hook) == Winnings { paces: 3, hearts: 2 }
   expect winnings(:hook, :toss) == Winnings {}
   expect locks_horns(:shove, :hook) and locks_horns(:ram, :ram)
   expect not locks_horns(:shove, :ram) and not locks_horns(:strut, :strut)

@@ -3,11 +3,13 @@ import random
 import ./bout { Bout }
 import ./cards { Card }
 import ./decks { Decks }
-import ./piles { min_deck_size }
 import ./sides { Side }
 
 pub const income = 5
 pub const drop_price = 2
+
+// A thinner deck would draw its best cards so often that dropping would beat any purchase.
+pub const smallest_deck = 10
 pub const lesson_discount = 2
 const stock_size = 3
 const max_lessons = 2
@@ -63,7 +65,7 @@ pub fn Stall.refusal(self, deck: [Card], order: Order) -> Refusal? {
   match order {
     :buy(card) if not @offers.has(card) => :not_on_offer
     :drop(card) if not deck.has(card) => :not_in_deck
-    :drop(_) if deck.size <= min_deck_size => :deck_too_small
+    :drop(_) if deck.size <= smallest_deck => :deck_too_small
     _ if @price(order) > @ferns => :too_few_ferns(@price(order))
     else => none
   }
@@ -81,7 +83,7 @@ pub fn Stall.place(edit self, edit decks: Decks, side: Side, order: Order) {
     == ((old self).price(order) <= old @ferns and match order {
       :buy(card) => (old @offers).has(card)
       :drop(card) =>
-        (old decks).copies(side, card) > 0 and (old decks).piles.of(side).size() > min_deck_size
+        (old decks).copies(side, card) > 0 and (old decks).piles.of(side).size() > smallest_deck
     })
 
   claim if fails { identical(self, old self) and identical(decks, old decks) }

@@ -1,8 +1,8 @@
 import ./sides { Both }
 
-fn seven_shoves_each() -> Decks {
+fn eleven_shoves_each() -> Decks {
   var rng = random.new(1)
-  Decks(Both { you: List.filled(7, Card.shove), rival: List.filled(7, Card.shove) }, edit rng)
+  Decks(Both { you: List.filled(11, Card.shove), rival: List.filled(11, Card.shove) }, edit rng)
 }
 
 fn stall_with(stock: [Card], lessons: [Card] = []) -> Stall {
@@ -12,11 +12,11 @@ fn stall_with(stock: [Card], lessons: [Card] = []) -> Stall {
 }
 
 test "an offer can be bought once, by a side that can pay" {
-  var decks = seven_shoves_each(), stall = stall_with([:strut, :hook])
+  var decks = eleven_shoves_each(), stall = stall_with([:strut, :trip])
   stall.place(edit decks, :you, :buy(:strut))
-  expect stall.ferns == 3 and cards.listing(decks.cards(:you)) == "shove x7, strut"
+  expect stall.ferns == 3 and cards.listing(decks.cards(:you)) == "shove x11, strut"
   expect stall.place(edit decks, :you, :buy(:strut)) fails :not_on_offer
-  expect stall.place(edit decks, :you, :buy(:hook)) fails :too_few_ferns(4)
+  expect stall.place(edit decks, :you, :buy(:trip)) fails :too_few_ferns(4)
 }
 
 test "ferns are kept for later, and offers aren't" {
@@ -25,11 +25,11 @@ test "ferns are kept for later, and offers aren't" {
   expect stall.ferns == 10 and stall.offers == [:toss]
 }
 
-test "a deck can be thinned to six cards" {
-  var decks = seven_shoves_each(), stall = stall_with([])
+test "a deck can be thinned to ten cards" {
+  var decks = eleven_shoves_each(), stall = stall_with([])
   expect stall.place(edit decks, :rival, :drop(:bruise)) fails :not_in_deck
   stall.place(edit decks, :rival, :drop(:shove))
-  expect stall.ferns == 3 and decks.cards(:rival).size == 6
+  expect stall.ferns == 3 and decks.cards(:rival).size == 10
   expect stall.place(edit decks, :rival, :drop(:shove)) fails :deck_too_small
 }
 
@@ -44,14 +44,15 @@ test "each side learns the two best moves that the other used" {
 }
 
 test "a lesson is cheaper, but never free" {
-  stall = stall_with([:hook, :trip], lessons: [:hook, :strut])
-  expect stall.offers == [:hook, :strut, :trip]
-  expect stall.offers.map(card => stall.price(:buy(card))) == [2, 1, 4]
+  stall = stall_with([:toss, :trip], lessons: [:toss, :strut])
+  expect stall.offers == [:toss, :strut, :trip]
+  expect stall.offers.map(card => stall.price(:buy(card))) == [3, 1, 4]
 }
 
 test "the possible orders leave out what the side can't afford or doesn't own" {
-  expect stall_with([:charge, :flare]).possible_orders(List.filled(7, Card.ram))
-    == [:buy(:flare), :drop(:ram)]
+  var decks = eleven_shoves_each(), stall = stall_with([:strut, :charge, :hook])
+  stall.place(edit decks, :you, :buy(:strut))
+  expect stall.possible_orders(List.filled(11, Card.ram)) == [:buy(:hook), :drop(:ram)]
 }
 
 test "the stock is three different moves" (seed: u32) {

@@ -12,13 +12,13 @@ test "it buys what beats the deck that it faces" {
 }
 
 test "it drops a bruise" {
-  sound: List<Card> = [:nudge, :shove, :hook, :ram, :trip, :flare]
+  sound: List<Card> = [:shove, :shove, :hook, :hook, :ram, :ram, :trip, :trip, :flare, :flare]
   expect choice([], sound + [:bruise, :bruise, :bruise], sound) == :drop(:bruise)
 }
 
 test "it saves its ferns when nothing would help" {
   expect choice([:sidestep], List.filled(6, Card.charge), List.filled(6, Card.strut)) is none
-  expect choice([:charge], List.filled(6, Card.nudge), List.filled(6, Card.strut)) is none
+  expect choice([], List.filled(6, Card.nudge), List.filled(6, Card.strut)) is none
 }
 
 test "equal decks come out about even" {

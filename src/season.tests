@@ -135,7 +135,7 @@ fn season_with(verdicts: [Verdict], struts: Int) -> Season {
 }
 
 test "the mate goes by hearts, and then by wins" {
-  expect season_with([:win(:rival)], struts: 4).favorite() == :you
-  expect season_with([:win(:rival)], struts: 3).favorite() == :rival
+  expect season_with([:win(:rival)], struts: 3).favorite() == :you
+  expect season_with([:win(:rival)], struts: 2).favorite() == :rival
   expect season_with([:win(:rival), :win(:you)], struts: 0).favorite() is none
 }
