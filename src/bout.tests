@@ -18,12 +18,12 @@ test "whoever is ahead after eight clashes wins, and the loser takes a bruise" {
 
 test "a lead of seven paces ends the bout at once, with two bruises" {
   expect bout_of([(:charge, :trip), (:bruise, :nudge)]).verdict() is none
-  expect bout_of([(:charge, :trip), (:bruise, :shove)]).verdict() == :rout(:rival)
+  expect bout_of([(:charge, :trip), (:bruise, :barge)]).verdict() == :rout(:rival)
   expect Verdict.rout(:rival).bruises(:you) == 2
 }
 
 test "a level bout is a draw, whoever displayed better" {
-  bout = full_bout_of([(:ram, :shove), (:strut, :shove), (:flare, :strut)])
+  bout = full_bout_of([(:ram, :barge), (:strut, :barge), (:flare, :strut)])
   expect bout.verdict() == :draw
   expect bout.total_hearts(:you) == 6 and bout.total_hearts(:rival) == 3
 }

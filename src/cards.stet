@@ -9,7 +9,7 @@ pub table Card | kind: Kind | force: Stat | paces: Stat | hearts: Stat | is_stea
     | price: Stat {
   nudge    | :shove   | 1 | 1 | 0 | false | 1
   jab      | :shove   | 1 | 1 | 0 | true  | 3
-  shove    | :shove   | 2 | 2 | 0 | false | 2
+  barge    | :shove   | 2 | 2 | 0 | false | 2
   hook     | :shove   | 2 | 3 | 0 | false | 3
   trample  | :shove   | 2 | 2 | 0 | true  | 5
   ram      | :shove   | 3 | 2 | 0 | false | 3
@@ -49,7 +49,7 @@ pub fn Card.summary(self) -> Text {
   }
 }
 
-// Lists cards in the table's order, as in "nudge, shove x2".
+// Lists cards in the table's order, as in "nudge, barge x2".
 pub fn listing(cards: [Card]) -> Text {
   if cards.is_empty() { return "nothing" }
 
@@ -65,5 +65,5 @@ pub fn listing(cards: [Card]) -> Text {
 
 expect Card.jab.summary() == "shove, force 1: 1 pace, can't be feinted"
 expect Card.twirl.summary() == "feint: the shove's force in paces, 1 heart"
-expect listing([:strut, :shove, :nudge, :shove]) == "nudge, shove x2, strut"
+expect listing([:strut, :barge, :nudge, :barge]) == "nudge, barge x2, strut"
 expect listing([]) == "nothing"

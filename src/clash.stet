@@ -47,8 +47,8 @@ test "shoves beat displays, displays beat feints, and feints beat shoves" {
 test "the stronger shove lands, and equal ones lock horns" {
   expect winnings(:toss, :hook) == Winnings { paces: 3, hearts: 2 }
   expect winnings(:hook, :toss) == Winnings {}
-  expect locks_horns(:shove, :hook) and locks_horns(:ram, :ram)
-  expect not locks_horns(:shove, :ram) and not locks_horns(:strut, :strut)
+  expect locks_horns(:barge, :hook) and locks_horns(:ram, :ram)
+  expect not locks_horns(:barge, :ram) and not locks_horns(:strut, :strut)
 }
 
 test "a steady shove goes through a feint" {

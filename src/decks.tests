@@ -5,27 +5,27 @@ fn decks_of(yours: Card, rivals: Card) -> Decks {
 }
 
 test "equal shoves swap owners" {
-  var decks = decks_of(:shove, :hook)
-  expect decks.play(Both { you: 0, rival: 2 }) == Both<Card> { you: :shove, rival: :hook }
-  expect cards.listing(decks.cards(:you)) == "shove x5, hook"
-  expect cards.listing(decks.cards(:rival)) == "shove, hook x5"
-  expect decks.log == [:swap(Both { you: :shove, rival: :hook })]
+  var decks = decks_of(:barge, :hook)
+  expect decks.play(Both { you: 0, rival: 2 }) == Both<Card> { you: :barge, rival: :hook }
+  expect cards.listing(decks.cards(:you)) == "barge x5, hook"
+  expect cards.listing(decks.cards(:rival)) == "barge, hook x5"
+  expect decks.log == [:swap(Both { you: :barge, rival: :hook })]
 }
 
 test "other cards stay with their owners" {
-  var decks = decks_of(:shove, each(Card.ram, Card.nudge, Card.trip, Card.strut, Card.bruise))
+  var decks = decks_of(:barge, each(Card.ram, Card.nudge, Card.trip, Card.strut, Card.bruise))
   _ = decks.play(Both { you: 0, rival: 0 })
   expect decks.cards(:you) == decks.first.you and decks.cards(:rival) == decks.first.rival
   expect decks.log.is_empty()
 }
 
 test "purchases, removals and bruises are logged in order" {
-  var decks = decks_of(:shove, :strut)
+  var decks = decks_of(:barge, :strut)
   decks.purchase(:you, :charge)
   decks.bruise(:rival)
-  decks.remove(:you, :shove)
+  decks.remove(:you, :barge)
   decks.redeal()
-  expect cards.listing(decks.cards(:you)) == "shove x5, charge"
+  expect cards.listing(decks.cards(:you)) == "barge x5, charge"
   expect cards.listing(decks.cards(:rival)) == "strut x6, bruise"
-  expect decks.log == [:purchase(:you, :charge), :bruise(:rival), :removal(:you, :shove)]
+  expect decks.log == [:purchase(:you, :charge), :bruise(:rival), :removal(:you, :barge)]
 }

@@ -2,7 +2,7 @@ import ./sides { Both }
 
 fn eleven_shoves_each() -> Decks {
   var rng = random.new(1)
-  Decks(Both { you: List.filled(11, Card.shove), rival: List.filled(11, Card.shove) }, edit rng)
+  Decks(Both { you: List.filled(11, Card.barge), rival: List.filled(11, Card.barge) }, edit rng)
 }
 
 fn stall_with(stock: [Card], lessons: [Card] = []) -> Stall {
@@ -14,7 +14,7 @@ fn stall_with(stock: [Card], lessons: [Card] = []) -> Stall {
 test "an offer can be bought once, by a side that can pay" {
   var decks = eleven_shoves_each(), stall = stall_with([:strut, :trip])
   stall.place(edit decks, :you, :buy(:strut))
-  expect stall.ferns == 3 and cards.listing(decks.cards(:you)) == "shove x11, strut"
+  expect stall.ferns == 3 and cards.listing(decks.cards(:you)) == "barge x11, strut"
   expect stall.place(edit decks, :you, :buy(:strut)) fails :not_on_offer
   expect stall.place(edit decks, :you, :buy(:trip)) fails :too_few_ferns(4)
 }
@@ -28,9 +28,9 @@ test "ferns are kept for later, and offers aren't" {
 test "a deck can be thinned to ten cards" {
   var decks = eleven_shoves_each(), stall = stall_with([])
   expect stall.place(edit decks, :rival, :drop(:bruise)) fails :not_in_deck
-  stall.place(edit decks, :rival, :drop(:shove))
+  stall.place(edit decks, :rival, :drop(:barge))
   expect stall.ferns == 3 and decks.cards(:rival).size == 10
-  expect stall.place(edit decks, :rival, :drop(:shove)) fails :deck_too_small
+  expect stall.place(edit decks, :rival, :drop(:barge)) fails :deck_too_small
 }
 
 test "each side learns the two best moves that the other used" {

@@ -5,7 +5,7 @@ fn told(yours: Card, rivals: Card) -> Text {
 test "a clash is told from the side whose card landed" {
   expect told(:toss, :strut) == "Your toss cut short Basalt's strut: 3 paces and 2 hearts to you."
   expect told(:nudge, :sidestep) == "Basalt's sidestep wrong-footed your nudge: 1 pace to Basalt."
-  expect told(:shove, :hook) == "Horns locked! You gave up your shove and took Basalt's hook."
+  expect told(:barge, :hook) == "Horns locked! You gave up your barge and took Basalt's hook."
   expect told(:bruise, :trip) == "Your bruise met Basalt's trip, and nothing came of it."
   expect tell_clash(Both { you: :strut, rival: :flare }).size == 2
 }

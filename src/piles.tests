@@ -1,4 +1,4 @@
-const six: List<Card> = [:nudge, :jab, :shove, :hook, :trip, :strut]
+const six: List<Card> = [:nudge, :jab, :barge, :hook, :trip, :strut]
 
 type Step = play(Slot) | swap(Slot, Card) | add(Card) | remove(Card) | redeal
 

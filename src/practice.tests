@@ -12,7 +12,7 @@ test "it buys what beats the deck that it faces" {
 }
 
 test "it drops a bruise" {
-  sound: List<Card> = [:shove, :shove, :hook, :hook, :ram, :ram, :trip, :trip, :flare, :flare]
+  sound: List<Card> = [:barge, :barge, :hook, :hook, :ram, :ram, :trip, :trip, :flare, :flare]
   expect choice([], sound + [:bruise, :bruise, :bruise], sound) == :drop(:bruise)
 }
 
@@ -22,6 +22,6 @@ test "it saves its ferns when nothing would help" {
 }
 
 test "equal decks come out about even" {
-  deck: List<Card> = [:nudge, :shove, :hook, :ram, :trip, :flare]
+  deck: List<Card> = [:nudge, :barge, :hook, :ram, :trip, :flare]
   expect average_margin(deck, deck, 2000, 1).abs() < 0.5
 }

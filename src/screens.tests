@@ -8,8 +8,8 @@ test "a clash shows your hand, and only the count of the rival's cards" {
   expect clash(Season(1, 1)).join("\n") == """
     Clash 1 of 8.  Hearts: you 0, Basalt 0
     You | . . . . . . . >< . . . . . . . | Basalt   level
-    Basalt may hold: nudge, jab, shove x2, hook, ram, sidestep x2, strut x2
-      1  shove     shove, force 2: 2 paces
+    Basalt may hold: nudge, jab, barge x2, hook, ram, sidestep x2, strut x2
+      1  barge     shove, force 2: 2 paces
       2  ram       shove, force 3: 2 paces
       3  hook      shove, force 2: 3 paces
     Play 1, 2 or 3.
@@ -21,14 +21,14 @@ test "a break shows the lessons, the rival's shopping and your offers" {
   while season.phase is :fighting { _ = season.play(0) }
   expect errands(season).join("\n") == """
     You learned from Basalt: jab, hook
-    Basalt learned from you: jab, shove
+    Basalt learned from you: jab, barge
     Basalt tried out 7 changes in 20 imagined bouts each, and
       bought a bellow (2.4 hearts a bout better)
       saved 1 fern
     """
   expect market(season)[..6].join("\n") == """
-    Basalt's deck: nudge, jab, shove x2, hook, ram, sidestep x2, strut x2, bellow
-    Your deck: nudge, jab, shove x2, hook, ram, sidestep x2, strut x2, bruise
+    Basalt's deck: nudge, jab, barge x2, hook, ram, sidestep x2, strut x2, bellow
+    Your deck: nudge, jab, barge x2, hook, ram, sidestep x2, strut x2, bruise
     You have 5 ferns. Dropping a card costs 2.
       1 fern   jab       shove, force 1: 1 pace, can't be feinted (learned)
       1 fern   hook      shove, force 2: 3 paces (learned)

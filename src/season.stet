@@ -16,8 +16,8 @@ pub const bouts_in_a_season = 7
 const first_deck: List<Card> = [
   :nudge,
   :jab,
-  :shove,
-  :shove,
+  :barge,
+  :barge,
   :hook,
   :ram,
   :sidestep,

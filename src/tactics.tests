@@ -7,13 +7,13 @@ fn choices(hand: [Card], against: [Card], lead: Int = 0, clashes_left: Int = 8) 
 }
 
 test "it counters the cards that it has counted" {
-  expect choices([:shove, :sidestep, :strut], [:charge]) == "sidestep"
-  expect choices([:shove, :sidestep, :strut], [:flare]) == "shove"
-  expect choices([:shove, :sidestep, :strut], [:trip]) == "strut"
+  expect choices([:barge, :sidestep, :strut], [:charge]) == "sidestep"
+  expect choices([:barge, :sidestep, :strut], [:flare]) == "barge"
+  expect choices([:barge, :sidestep, :strut], [:trip]) == "strut"
 }
 
 test "it locks horns with its cheaper shove" {
-  expect choices([:shove, :trample, :bruise], [:hook]) == "shove"
+  expect choices([:barge, :trample, :bruise], [:hook]) == "barge"
 }
 
 test "on the last clash it shoves if that wins the bout, and otherwise displays" {
