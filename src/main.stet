@@ -1,5 +1,31 @@
-import ./cards { Card }
+import cli
+import io
+import ./practice
+import ./session { Session }
 
-fn main() {
-  for card in Card.all { Console.print("{card.name.pad_end(9)} {card.summary()}") }
+// Locked Horns, a deck-building duel between triceratops. Type help in the game for its commands.
+data Options {
+  seed: u64?,  // replay the season with this number
+}
+
+Options is cli.Cli { seed as "--seed N" }
+
+// A fresh season's number is short enough to type again.
+const fresh_seeds = 1_000_000_000
+
+fn print(lines: [Text]) {
+  for line in lines { Console.print(line) }
+}
+
+fn main() -> u8 {
+  options = cli.read<Options>("locked-horns") catch e { return cli.report(e) }
+  seed = options.seed else u64(Random.below(fresh_seeds))
+  var session = Session(seed, practice.full_effort), input = io.stdin()
+  print(session.opening())
+  while not session.is_over() {
+    line = input.read_line() catch e { return io.report(2, "locked-horns: {e}") }
+    print(session.answer(if line is some(typed) { typed.utf8_lossy() } else { "quit" }))
+  }
+
+  0
 }

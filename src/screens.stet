@@ -4,6 +4,7 @@ import ./cards { Card, listing }
 import ./market { Order }
 import ./narration { rival }
 import ./season { Season, bouts_in_a_season }
+import ./sides { Side }
 import ./view { View }
 
 pub fn bout_heading(season: Season) -> Text {
@@ -91,5 +92,17 @@ pub fn errands(season: Season) -> List<Text> {
   }
 
   if stalls.rival.ferns > 0 { lines.push("  saved {ferns(stalls.rival.ferns)}") }
+  lines
+}
+
+pub fn decks(season: Season) -> List<Text> {
+  var lines = List<Text>()
+  for side in Side.all {
+    piles = season.decks.piles.of(side)
+    owner = if side is :you { "Your" } else { "{rival}'s" }
+    lines.push("{owner} {piles.size()} cards: {listing(piles.cards())}")
+    if season.phase is :fighting { lines.push("  discarded: {listing(piles.discards)}") }
+  }
+
   lines
 }

@@ -1,0 +1,56 @@
+// Reads a line that the player typed.
+import ./cards { Card }
+import ./market { Order }
+import ./piles { Slot }
+
+pub type Command =
+  | play_slot(Slot)
+  | play_card(Card)
+  | order(Order)
+  | next
+  | look
+  | decks
+  | cards
+  | rules
+  | help
+  | quit
+
+// Returns none for a line that isn't a command.
+pub fn parse(line: Str) -> Command? {
+  lower = line.lower_ascii()
+  match lower.words().list() {
+    [] => :look
+    ["next"] => :next
+    ["decks" | "deck"] => :decks
+    ["cards"] => :cards
+    ["rules"] => :rules
+    ["help" | "?"] => :help
+    ["quit"] => :quit
+    ["buy", name] => :order(:buy(try Card.from_name(name)))
+    ["drop", name] => :order(:drop(try Card.from_name(name)))
+    ["play", word] | [word] => parse_move(word)
+    else => none
+  }
+}
+
+fn parse_move(word: Str) -> Command? {
+  if Card.from_name(word) is some(card) { return :play_card(card) }
+
+  number = try word.parse_digits(10)
+  :play_slot(try Slot.of(number - 1))
+}
+
+test "a move is a number or a name" {
+  expect parse("1") == :play_slot(0) and parse(" play  3 ") == :play_slot(2)
+  expect parse("Hook") == :play_card(:hook) and parse("play hook") == :play_card(:hook)
+}
+
+test "an order names its card" {
+  expect parse("buy flare") == :order(:buy(:flare))
+    and parse("DROP bruise") == :order(:drop(:bruise))
+}
+
+test "other lines aren't commands" {
+  expect parse(each("0", "4", "-1", "99999999999999999999", "1 2", "buy", "buy 1", "drop egg"))
+    is none
+}

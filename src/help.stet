@@ -1,0 +1,54 @@
+// The game's explanations of itself.
+import ./bout { hearts_for_a_win, max_clashes, ring_radius }
+import ./cards { Card }
+import ./market { drop_price, income, lesson_discount, smallest_deck }
+import ./narration { mate, rival }
+import ./screens
+import ./season { bouts_in_a_season }
+
+pub fn welcome(seed: u64) -> Text {
+  """
+    LOCKED HORNS, season {seed}
+
+    You and {rival} are young triceratops, with {bouts_in_a_season} bouts in which to win more of
+    {mate}'s hearts than the other. A bout is worth {hearts_for_a_win}, and displays win more.
+    Shoves beat displays, displays beat feints, and feints beat shoves.
+    Shoves of equal force lock horns and swap owners. Type rules or help for more.
+    """
+}
+
+pub const commands = """
+  1, 2, 3 or CARD   play a card from your hand
+  buy CARD          between bouts, add a card to your deck
+  drop CARD         between bouts, remove one
+  next              start the next bout
+  decks             count both decks and their discards
+  cards             list every card and its price
+  rules             explain the game
+  quit              end the season early
+  An empty line shows where things stand.
+  """
+
+pub fn rules() -> Text {
+  """
+    In each clash you both reveal a card, and one that lands wins what it says.
+      A shove lands on a display, a bruise or a weaker shove.
+      A feint lands on a shove, unless that can't be feinted.
+      A display lands on anything but a shove.
+      Shoves of equal force lock horns: neither lands, and they swap owners for good.
+    Whoever is ahead in paces after {max_clashes} clashes wins the bout and {hearts_for_a_win} hearts, and the
+    loser's deck gains a useless bruise. A lead of {ring_radius} wins at once, and leaves two.
+    After a bout you each get {income} ferns, and keep any that you don't spend. You learn
+    the two dearest moves that the other played, and may buy them for {lesson_discount} ferns less.
+    Dropping a card costs {drop_price} ferns, and a deck keeps at least {smallest_deck} cards.
+    After {bouts_in_a_season} bouts {mate} chooses whoever has more hearts, or else more wins.
+    {rival} counts your cards, but can't see your hand or your draw pile's order.
+    """
+}
+
+pub fn card_list() -> List<Text> {
+  Card.all.map(card => {
+    price = if card == :bruise { "" } else { screens.ferns(card.price) }
+    "  {price.pad_end(8)} {screens.card_line(card)}"
+  })
+}

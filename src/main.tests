@@ -1,0 +1,28 @@
+// These tests run the real main on a simulated machine.
+import server/scenarios { becomes_true, run_command, start_command }
+
+fn with_game(scene: fn()) { scenarios.run(main, autostart: false, scene) }
+
+test "it answers each line as it arrives, until you quit" with scenarios {
+  with_game(() => {
+    game = start_command("--seed 1")
+    expect becomes_true(1s, () => game.stdout().ends_with("Play 1, 2 or 3.\n"))
+    game.type_text("hook\r\n")
+    expect becomes_true(1s, () => game.stdout().contains("Clash 2 of 8"))
+    game.type_text("quit\n")
+    expect game.wait_for_exit(1s) == 0
+  })
+}
+
+test "the end of the input is the same as quit" with scenarios {
+  with_game(() => {
+    expect run_command("--seed 5", input: "1\n2")
+      == run_command("--seed 5", input: "1\n2\nquit\n3\n")
+  })
+}
+
+test "a seed that isn't a whole number is refused" with scenarios {
+  with_game(() => {
+    expect run_command(each("--seed x", "--seed -1")).exit_code == 2
+  })
+}

@@ -1,0 +1,86 @@
+// Answers each line that the player types, with the lines to print.
+import ./cards { listing }
+import ./commands { Command }
+import ./help
+import ./market { Order, Refusal }
+import ./narration
+import ./piles { Slot }
+import ./practice { Effort }
+import ./screens
+import ./season { Season }
+
+pub type Session { season: Season, seed: u64, has_quit: Bool = false }
+
+pub fn Session.new(seed: u64, effort: Effort) -> Session {
+  Session { season: Season(seed, effort), seed }
+}
+
+pub fn Session.is_over(self) -> Bool { @has_quit or @season.phase is :over }
+
+pub fn Session.opening(self) -> List<Text> { [help.welcome(@seed)] + @bout_opening() }
+
+pub fn Session.answer(edit self, line: Str) -> List<Text> {
+  require not @is_over()
+
+  command =
+    commands.parse(line) else return ["That's no command or card. Type help for the commands."]
+  is_fighting = @season.phase is :fighting
+  match command {
+    :play_slot(_) | :play_card(_) if not is_fighting => [
+      "The bout is over. Type buy CARD, drop CARD or next.",
+    ]
+    :order(_) | :next if is_fighting => ["Finish the bout first. Play 1, 2 or 3."]
+    :play_slot(slot) => @play(slot)
+    :play_card(card) => {
+      slot =
+        @season.decks.piles.you.hand.find(card) else return ["There's no {card.name} in your hand."]
+      @play(slot)
+    }
+    :order(order) => @order(order)
+    :next => {
+      @season.start_next_bout()
+      @bout_opening()
+    }
+    :look => @prompt()
+    :decks => screens.decks(@season)
+    :cards => help.card_list()
+    :rules => [help.rules()]
+    :help => [help.commands]
+    :quit => {
+      @has_quit = true
+      []
+    }
+  }
+}
+
+fn Session.prompt(self) -> List<Text> {
+  if @season.phase is :fighting { screens.clash(@season) } else { screens.market(@season) }
+}
+
+fn Session.bout_opening(self) -> List<Text> { ["", screens.bout_heading(@season), ""] + @prompt() }
+
+fn Session.play(edit self, slot: Slot) -> List<Text> {
+  var lines = narration.tell_clash(@season.play(slot))
+  if @season.bout.verdict() is some(verdict) {
+    lines += ["", screens.ring(@season.bout.lead(:you))] + narration.tell_verdict(verdict)
+    lines.push(screens.hearts(@season))
+    if @season.phase is :over { return lines }
+    lines += ["", "--- Between bouts ---", ""] + screens.errands(@season)
+  }
+
+  lines + [""] + @prompt()
+}
+
+fn Session.order(edit self, order: Order) -> List<Text> {
+  @season.order(order) catch refusal { return [explain(refusal)] }
+  ["You {screens.order_done(order)}.", ""] + @prompt()
+}
+
+fn explain(refusal: Refusal) -> Text {
+  match refusal {
+    :not_on_offer => "That card isn't on offer."
+    :not_in_deck => "That card isn't in your deck."
+    :deck_too_small => "A deck keeps at least {market.smallest_deck} cards. Buy one first."
+    :too_few_ferns(price) => "You can't afford that. It costs {screens.ferns(price)}."
+  }
+}

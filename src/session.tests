@@ -1,0 +1,86 @@
+fn session_in_a_break() -> Session {
+  var session = Session(1, 20)
+  while session.season.phase is :fighting { _ = session.answer("1") }
+  session
+}
+
+// All that a player would be shown from here on, over a bout or so.
+fn future(take session: Session) -> List<Text> {
+  var lines = List<Text>()
+  for line in ["", "decks", "next", "1", "2", "3", "1", "2", "3", "1", "2"] {
+    lines += session.answer(line)
+  }
+
+  lines
+}
+
+// Expects this one-line answer, and that the season is as it was.
+fn expect_refusal(edit session: Session, line: Str, message: Str) {
+  before = future(session)
+  expect session.answer(line) == [message]
+  expect future(session) == before
+}
+
+test "a card can be played by its number or its name" {
+  var by_number = Session(1, 1), by_name = Session(1, 1)
+  expect by_number.answer("3") == by_name.answer("hook")
+  expect by_name.season.bout.clashes[0].you == :hook
+}
+
+test "a refusal during a bout changes nothing" {
+  var session = Session(1, 1)
+  expect_refusal(edit session, "flare", "There's no flare in your hand.")
+  expect_refusal(edit session, "4", "That's no command or card. Type help for the commands.")
+  expect_refusal(
+    edit session,
+    each("next", "buy hook", "drop nudge"),
+    "Finish the bout first. Play 1, 2 or 3.",
+  )
+}
+
+test "a refusal during a break changes nothing" {
+  var session = session_in_a_break()
+  expect_refusal(edit session, "1", "The bout is over. Type buy CARD, drop CARD or next.")
+  expect_refusal(edit session, "buy bruise", "That card isn't on offer.")
+  expect_refusal(edit session, "drop flare", "That card isn't in your deck.")
+  expect session.answer("drop bruise")[0] == "You dropped a bruise."
+  expect_refusal(edit session, "drop nudge", "A deck keeps at least 10 cards. Buy one first.")
+  expect session.answer("buy strut")[0] == "You bought a strut."
+  expect_refusal(edit session, "drop nudge", "You can't afford that. It costs 2 ferns.")
+}
+
+test "looking things up changes nothing" {
+  var session = if each(true, false) { Session(1, 1) } else { session_in_a_break() }
+  before = future(session)
+  expect not session.answer(each("", "decks", "cards", "rules", "help")).is_empty()
+  expect future(session) == before
+}
+
+type Input = move(Slot) | name(cards.Card) | buy(cards.Card) | drop(cards.Card) | next | other(Text)
+
+fn Input.line(self) -> Text {
+  match self {
+    :move(slot) => "{slot + 1}"
+    :name(card) => card.name
+    :buy(card) => "buy {card.name}"
+    :drop(card) => "drop {card.name}"
+    :next => "next"
+    :other(text) => text
+  }
+}
+
+test "whatever is typed along the way, the season can be finished" (
+  seed: u64,
+  inputs: List<Input>,
+) {
+  var session = Session(seed, 2)
+  for turn in 0..7 * 9 {
+    extra = if inputs.is_empty() { "" } else { inputs[turn % inputs.size].line() }
+    if not session.is_over() { _ = session.answer(extra) }
+    if not session.is_over() {
+      _ = session.answer(if session.season.phase is :fighting { "1" } else { "next" })
+    }
+  }
+
+  expect session.is_over()
+}
