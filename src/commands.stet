@@ -10,6 +10,7 @@ pub type Command =
   | next
   | look
   | decks
+  | log
   | cards
   | rules
   | help
@@ -22,6 +23,7 @@ pub fn parse(line: Str) -> Command? {
     [] => :look
     ["next"] => :next
     ["decks" | "deck"] => :decks
+    ["log"] => :log
     ["cards"] => :cards
     ["rules"] => :rules
     ["help" | "?"] => :help

@@ -23,9 +23,10 @@ pub const commands = """
   drop CARD         between bouts, remove one
   next              start the next bout
   decks             count both decks and their discards
+  log               list every change to the decks
   cards             list every card and its price
   rules             explain the game
-  quit              end the season early
+  quit              end the season early, with its report
   An empty line shows where things stand.
   """
 

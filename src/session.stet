@@ -6,6 +6,7 @@ import ./market { Order, Refusal }
 import ./narration
 import ./piles { Slot }
 import ./practice { Effort }
+import ./report
 import ./screens
 import ./season { Season }
 
@@ -43,12 +44,13 @@ pub fn Session.answer(edit self, line: Str) -> List<Text> {
     }
     :look => @prompt()
     :decks => screens.decks(@season)
+    :log => report.log(@season)
     :cards => help.card_list()
     :rules => [help.rules()]
     :help => [help.commands]
     :quit => {
       @has_quit = true
-      []
+      report.season_report(@season)
     }
   }
 }
@@ -64,7 +66,7 @@ fn Session.play(edit self, slot: Slot) -> List<Text> {
   if @season.bout.verdict() is some(verdict) {
     lines += ["", screens.ring(@season.bout.lead(:you))] + narration.tell_verdict(verdict)
     lines.push(screens.hearts(@season))
-    if @season.phase is :over { return lines }
+    if @season.phase is :over { return lines + report.season_report(@season) }
     lines += ["", "--- Between bouts ---", ""] + screens.errands(@season)
   }
 

@@ -52,7 +52,7 @@ test "a refusal during a break changes nothing" {
 test "looking things up changes nothing" {
   var session = if each(true, false) { Session(1, 1) } else { session_in_a_break() }
   before = future(session)
-  expect not session.answer(each("", "decks", "cards", "rules", "help")).is_empty()
+  expect not session.answer(each("", "decks", "log", "cards", "rules", "help")).is_empty()
   expect future(session) == before
 }
 

@@ -13,6 +13,8 @@ seed=$(sed -n 's/^LOCKED HORNS, season //p' first)
 season | "$PROGRAM" --seed "$seed" > second
 cmp first second
 grep -q '^=== Bout 7 of 7 ===$' first
+grep -q '^=== Season report ===$' first
+tail -n 1 first | grep -q '^Magnolia '
 
 # Neither a huge line nor bytes that aren't text get in the way.
 { head -c 20000000 /dev/zero | tr '\0' x; printf '\n\377\376\n1\n'; } | "$PROGRAM" > odd

@@ -1,0 +1,46 @@
+// Sums up the log: for each card, how a deck got from its first count to its present one.
+import ./cards { Card }
+import ./decks { Change, Decks }
+import ./sides { Side }
+
+pub data Account {
+  first: Int,
+  bought: Int = 0,
+  dropped: Int = 0,
+  taken: Int = 0,  // These two are swaps.
+  given: Int = 0,
+  bruised: Int = 0,
+  last: Int,
+}
+
+spec fn Account.net_change(self) -> Int { @bought - @dropped + @taken - @given + @bruised }
+
+pub fn Account.new(decks: Decks, side: Side, card: Card) -> Account {
+  claim result.first == decks.first.of(side).count_of(card)
+  claim result.last == decks.copies(side, card)
+  claim result.first + result.net_change() == result.last
+
+  var account = Account {
+    first: decks.first.of(side).count(each => each == card),
+    last: decks.cards(side).count(each => each == card),
+  }
+
+  for at, change in decks.log {
+    invariant account.net_change() == decks.log[..at].sum(done => done.gain(side, card))
+
+    match change {
+      :purchase(buyer, bought) => if buyer == side and bought == card { account.bought += 1 }
+      :removal(owner, removed) => if owner == side and removed == card { account.dropped += 1 }
+      :bruise(loser) => if loser == side and card == :bruise { account.bruised += 1 }
+      :swap(given) => {
+        if given.of(side) == card { account.given += 1 }
+        if given.of(side.other()) == card { account.taken += 1 }
+      }
+    }
+  }
+
+  account
+}
+
+// Whether the card has ever been in the deck.
+pub fn Account.is_used(self) -> Bool { @first + @bought + @taken + @bruised > 0 }
