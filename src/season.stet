@@ -1,7 +1,7 @@
 // A season of bouts, with a break for shopping between each and the next. The player's side is
 // driven by the methods here, and the computer answers for the rival.
 import random
-import ./bout { Bout, Verdict }
+import ./bout { Bout, Verdict, max_clashes }
 import ./cards { Card }
 import ./decks { Decks }
 import ./market { Order, Stall }
@@ -46,6 +46,10 @@ pub type Season {
   // The computer's generator is separate from those that shuffle the decks.
   rival_rng: random.Rng,
 }
+  // A bout that's being fought can always take another clash.
+  claim if @phase is :fighting { @bout.clashes.size < max_clashes }
+  claim @outcomes.size <= bouts_in_a_season
+  claim (@phase is :over) == (@outcomes.size == bouts_in_a_season)
 
 pub fn Season.new(seed: u64, effort: Effort) -> Season {
   var deck_rng = random.stream(seed, 0)
@@ -64,22 +68,36 @@ pub fn Season.play(edit self, slot: Slot) -> Both<Card> {
   rival = tactics.choose(View(@decks, @bout, :rival), edit @rival_rng)
   played = @decks.play(Both { you: slot, rival })
   @bout.record(played)
-  if @bout.verdict() is some(verdict) { @end_bout(verdict) }
+  verdict = @bout.verdict() else return played
+
+  add_bruises(edit @decks, verdict)
+  @outcomes.push(Outcome { bout: @bout, verdict, log_size: @decks.log.size })
+  @phase = if @outcomes.size == bouts_in_a_season { :over } else { :shopping }
+  if @phase is :shopping { @open_market() }
   played
 }
 
-fn Season.end_bout(edit self, verdict: Verdict) {
+// The rival plays the same card in two seasons that differ only in what you hold, the order of your
+// draw pile, the shuffles to come, and the card that you reveal.
+pub fn rival_cannot_peek(take a: Season, take b: Season, slot_in_a: Slot, slot_in_b: Slot) -> Bool {
+  proved require a.phase is :fighting and b.phase is :fighting
+  proved require a.bout == b.bout and identical(a.rival_rng, b.rival_rng)
+  proved require a.decks.piles.rival.hand == b.decks.piles.rival.hand
+  proved require a.decks.piles.you.discards == b.decks.piles.you.discards
+  proved require every card: Card { a.decks.copies(:you, card) == b.decks.copies(:you, card) }
+  claim result
+
+  proof view.your_hand_is_hidden(a.decks, b.decks, a.bout)
+  a.play(slot_in_a).rival == b.play(slot_in_b).rival
+}
+
+fn add_bruises(edit decks: Decks, verdict: Verdict) {
   for side in Side.all {
-    for _ in 0..verdict.bruises(side) { @decks.bruise(side) }
+    for _ in 0..verdict.bruises(side) { decks.bruise(side) }
   }
+}
 
-  @outcomes.push(Outcome { bout: @bout, verdict, log_size: @decks.log.size })
-  if @outcomes.size == bouts_in_a_season {
-    @phase = :over
-    return
-  }
-
-  @phase = :shopping
+fn Season.open_market(edit self) {
   stock = market.draw_stock(edit @stock_rng)
   for side in Side.all {
     @stalls.of(side).restock(stock, market.lessons_from(@bout, side))
