@@ -64,6 +64,14 @@ pub fn Season.new(seed: u64, effort: Effort) -> Season {
 // Reveals your card together with the rival's, and ends the bout if that decides it.
 pub fn Season.play(edit self, slot: Slot) -> Both<Card> {
   require @phase is :fighting
+  claim result.you == (old @decks).piles.you.hand[slot]
+  claim @bout.clashes == (old @bout).clashes + [result]
+
+  // A side is bruised if it has just lost the bout, and only then.
+  claim every side: Side {
+    (@decks.bruises_taken(side) > (old @decks).bruises_taken(side))
+      == (@bout.verdict()?.winner() == side.other())
+  }
 
   rival = tactics.choose(View(@decks, @bout, :rival), edit @rival_rng)
   played = @decks.play(Both { you: slot, rival })
@@ -92,12 +100,25 @@ pub fn rival_cannot_peek(take a: Season, take b: Season, slot_in_a: Slot, slot_i
 }
 
 fn add_bruises(edit decks: Decks, verdict: Verdict) {
-  for side in Side.all {
-    for _ in 0..verdict.bruises(side) { decks.bruise(side) }
+  claim every side: Side {
+    decks.bruises_taken(side) == (old decks).bruises_taken(side) + verdict.bruises(side)
+  }
+
+  winner = verdict.winner() else return
+  loser = winner.other()
+  for done in 0..verdict.bruises(loser) {
+    invariant decks.bruises_taken(loser) == (old decks).bruises_taken(loser) + done
+    invariant decks.bruises_taken(winner) == (old decks).bruises_taken(winner)
+
+    decks.bruise(loser)
   }
 }
 
 fn Season.open_market(edit self) {
+  claim every side: Side {
+    @decks.bruises_taken(side) == (old @decks).bruises_taken(side)
+  }
+
   stock = market.draw_stock(edit @stock_rng)
   for side in Side.all {
     @stalls.of(side).restock(stock, market.lessons_from(@bout, side))
@@ -108,8 +129,16 @@ fn Season.open_market(edit self) {
 
 // The rival shops first, so you get to answer what it buys.
 fn Season.run_rivals_errands(edit self) {
+  claim every side: Side {
+    @decks.bruises_taken(side) == (old @decks).bruises_taken(side)
+  }
+
   @errands = Errands {}
   loop {
+    invariant every side: Side {
+      @decks.bruises_taken(side) == (old @decks).bruises_taken(side)
+    }
+
     trials = practice.try_orders(
       @stalls.rival,
       @decks.cards(:rival),
