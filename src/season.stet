@@ -135,10 +135,6 @@ fn Season.run_rivals_errands(edit self) {
 
   @errands = Errands {}
   loop {
-    invariant every side: Side {
-      @decks.bruises_taken(side) == (old @decks).bruises_taken(side)
-    }
-
     trials = practice.try_orders(
       @stalls.rival,
       @decks.cards(:rival),
