@@ -14,3 +14,15 @@ SPEC.md is a short brief, so the cards, the prices and the scoring are ours. Two
 5. Only a defeat bruises me, and a bruise never wins me anything.
 6. Nobody spends ferns that they don't have, and a refused command costs me nothing.
 7. I always have a full hand to play from, and the season ends with a report that matches both decks.
+
+## Other rules
+- Both sides start with the same ten cards, and both decks are shuffled and dealt afresh for each bout.
+- The discards are shuffled back in when fewer than two cards are left to draw.
+- A swapped card goes to its new owner's discards, so it can come up again in the same bout. Two copies of the same shove swap too, and that's logged.
+- Two displays both land. A bout that ends level is a draw, with no bruise and no hearts for a win.
+- Each offer can be bought once by each side, and lasts for one break. A learned move costs at least one fern. Bruises can't be bought or learned.
+- Dropping any card costs two ferns, and is refused if the deck would have fewer than ten cards. Unspent ferns are kept.
+- Basalt shops first, and you see what it did. There's no shopping after the last bout.
+- If hearts and wins are both level, Magnolia chooses neither.
+- The end of the input is the same as `quit`: the report so far is printed, nobody is chosen, and the exit code is 0. Nothing is saved.
+- Commands ignore case and extra spaces. The same seed and the same commands give the same season.
