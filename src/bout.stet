@@ -18,6 +18,15 @@ pub type Bout {
   pub readonly hearts: Both<Int> = Both { you: 0, rival: 0 },
 }
   claim @clashes.size <= max_clashes
+  // The score is what the cards that were played have won, and nobody has a head start.
+  claim every side: Side {
+    @paces.of(side) == @clashes.sum(played => won_by(side, played).paces)
+      and @hearts.of(side) == @clashes.sum(played => won_by(side, played).hearts)
+  }
+
+spec fn won_by(side: Side, played: Both<Card>) -> clash.Winnings {
+  clash.winnings(played.of(side), played.of(side.other()))
+}
 
 pub fn Bout.new() -> Bout { Bout {} }
 
@@ -26,7 +35,16 @@ pub fn Bout.lead(self, side: Side) -> Int { @paces.of(side) - @paces.of(side.oth
 
 // Returns none while the bout goes on.
 pub fn Bout.verdict(self) -> Verdict? {
-  claim if @clashes.size == max_clashes { result is not none }
+  // These use README.md's numbers, so that they check the constants too.
+  spec your_lead = @paces.you - @paces.rival
+  claim (result is none) == (@clashes.size < 8 and -7 < your_lead < 7)
+  claim (result == :draw) == (@clashes.size == 8 and your_lead == 0)
+  claim (result == :win(:you)) == (@clashes.size == 8 and 0 < your_lead < 7)
+  claim (result == :win(:rival)) == (@clashes.size == 8 and -7 < your_lead < 0)
+  claim (result == :rout(:you)) == (your_lead >= 7)
+  claim (result == :rout(:rival)) == (your_lead <= -7)
+
+  // Nobody loses a bout without being behind.
   claim if result is some(:win(side) | :rout(side)) { @paces.of(side) > @paces.of(side.other()) }
 
   leader: Side = if @lead(:you) > 0 { :you } else { :rival }
@@ -41,7 +59,7 @@ pub fn Bout.record(edit self, played: Both<Card>) {
 
   // A clash treats both sides alike.
   claim every side: Side {
-    won = clash.winnings(played.of(side), played.of(side.other()))
+    won = won_by(side, played)
     @paces.of(side) == (old @paces).of(side) + won.paces
       and @hearts.of(side) == (old @hearts).of(side) + won.hearts
   }
@@ -55,10 +73,17 @@ pub fn Bout.record(edit self, played: Both<Card>) {
 
 // The hearts that a side's moves have won, and those for winning the bout once it has.
 pub fn Bout.total_hearts(self, side: Side) -> Int {
+  spec has_won = @verdict() == :win(side) or @verdict() == :rout(side)
+  claim result == @hearts.of(side) + 6 * Int(has_won)
+
   @hearts.of(side) + if @verdict()?.winner() == side { hearts_for_a_win } else { 0 }
 }
 
 pub fn Verdict.winner(self) -> Side? {
+  claim every side: Side {
+    (result == side) == (self == :win(side) or self == :rout(side))
+  }
+
   match self {
     :win(side) | :rout(side) => side
     :draw => none
@@ -68,6 +93,7 @@ pub fn Verdict.winner(self) -> Side? {
 pub fn Verdict.bruises(self, side: Side) -> Size {
   // Every defeat bruises, and nothing else does.
   claim (result > 0) == (@winner() == side.other())
+  claim result == Int(self == :win(side.other())) + 2 * Int(self == :rout(side.other()))
 
   match self {
     :win(winner) if winner != side => 1

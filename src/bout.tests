@@ -31,3 +31,11 @@ test "a level bout is a draw, whoever displayed better" {
 test "the hearts for a win wait until the bout is over" {
   expect bout_of([(:charge, :strut)]).total_hearts(:you) == 0
 }
+
+test "either side can win by a single pace, or rout the other on the last clash" {
+  quiet = List.filled(6, (Card.trip, Card.trip))
+  expect full_bout_of([(:bruise, :nudge)]).verdict() == :win(:rival)
+  expect full_bout_of([(:hook, :bruise), (:hook, :bruise)]).verdict() == :win(:you)
+  expect bout_of(quiet + [(:hook, :bruise), (:charge, :bruise)]).verdict() == :rout(:you)
+  expect bout_of(quiet + [(:bruise, :hook), (:bruise, :charge)]).verdict() == :rout(:rival)
+}
