@@ -1,4 +1,5 @@
 import random
+import ./season { season_with }
 import ./sides { Both }
 
 test "a deck's table has a column for each way in and out" {
@@ -50,4 +51,45 @@ test "the mate only chooses at the end of the season" {
 
   expect ending(season).starts_with("Magnolia chose you") == (season.favorite() == :you)
   expect ending(season).starts_with("Magnolia chose Basalt") == (season.favorite() == :rival)
+}
+
+test "the report has a row for each bout, then both decks, the hearts and the ending" {
+  season = season_with([:win(:you), :rout(:rival), :draw, :win(:rival), :rout(:you)], struts: 1)
+  report = season_report(season)
+  expect report[..3] == ["", "=== Season report ===", ""]
+  expect report[3..11].join("\n") == """
+    Bout  Winner          Paces   Hearts (yours first)
+    1     you             1-0     9-0
+    2     Basalt (rout)   0-8     3-6
+    3     draw            0-0     3-0
+    4     Basalt          0-1     3-6
+    5     you (rout)      8-0     9-0
+    6     draw            0-0     0-0
+    7     draw            0-0     0-0
+    """
+  expect report[11..].join("\n") == """
+
+    {deck_table(season.decks, :you).join("\n")}
+
+    {deck_table(season.decks, :rival).join("\n")}
+
+    Hearts: you 27, Basalt 12
+    Magnolia chose you, and you walked off into the ferns together.
+    """
+}
+
+test "the ending says when it came down to wins" {
+  expect ending(season_with([:win(:rival)], struts: 1))
+    == "Magnolia chose Basalt, and you were left to polish your horns for next year."
+  expect ending(season_with([:win(:rival)], struts: 3))
+    == "Magnolia chose you, and you walked off into the ferns together."
+  expect ending(season_with([:win(:rival)], struts: 2))
+    == "Magnolia chose Basalt, for winning more bouts, and you were left to polish your horns for next year."
+  expect ending(season_with([:rout(:you)], struts: 2, strutter: :rival))
+    == "Magnolia chose you, for winning more bouts, and you walked off into the ferns together."
+}
+
+test "with hearts and wins both level, the mate chooses neither" {
+  expect ending(season_with([:rout(:you), :win(:rival)], struts: 0))
+    == "Magnolia couldn't tell the two of you apart, and left with a stranger."
 }

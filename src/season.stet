@@ -181,6 +181,12 @@ pub fn Season.wins(self, side: Side) -> Int {
 
 // Whom the mate prefers: the side with more hearts, or else more wins, or else neither.
 pub fn Season.favorite(self) -> Side? {
+  claim every side: Side {
+    hearts_ahead = @hearts(side) - @hearts(side.other())
+    (result == side)
+      == (hearts_ahead > 0 or (hearts_ahead == 0 and @wins(side) > @wins(side.other())))
+  }
+
   Side.all.first_where(side => {
     (@hearts(side), @wins(side)) > (@hearts(side.other()), @wins(side.other()))
   })

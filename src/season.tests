@@ -110,25 +110,35 @@ test "the rival pays for what it buys" {
   expect season.errands.trials > 0 and season.stalls.rival.ferns == 5 - spent
 }
 
-// A finished season whose bouts had these verdicts, and in each of which you won this many struts.
-fn season_with(verdicts: [Verdict], struts: Int) -> Season {
+// A bout with this verdict, which opens with this many struts by one side.
+fn bout_with(verdict: Verdict, struts: Int, strutter: Side) -> Bout {
+  var bout = Bout()
+  for _ in 0..struts { bout.record(unopposed(strutter, :strut)) }
+  match verdict {
+    :win(winner) => bout.record(unopposed(winner, :nudge))
+    :rout(winner) => for _ in 0..2 { bout.record(unopposed(winner, :charge)) }
+    :draw => {}
+  }
+
+  while bout.verdict() is none { bout.record(unopposed(:you, :bruise)) }
+  bout
+}
+
+fn unopposed(side: Side, card: Card) -> Both<Card> {
+  var played = Both { you: Card.bruise, rival: Card.bruise }
+  played.of(side) = card
+  played
+}
+
+// A finished season whose first bouts had these verdicts, and opened with this many struts by one
+// side. The rest were scoreless draws.
+pub fn season_with(verdicts: [Verdict], struts: Int, strutter: Side = :you) -> Season {
   var season = new_season(1)
   season.phase = :over
-  for verdict in verdicts {
-    var bout = Bout()
-    if verdict.winner() is some(winner) {
-      bout.record(
-        if winner == :you {
-          Both { you: Card.nudge, rival: Card.bruise }
-        } else {
-          Both { you: Card.bruise, rival: Card.nudge }
-        }
-      )
-    }
-
-    for _ in 0..struts { bout.record(Both { you: Card.strut, rival: Card.bruise }) }
-    while bout.verdict() is none { bout.record(Both { you: Card.bruise, rival: Card.bruise }) }
-    season.outcomes.push(Outcome { bout, verdict, log_size: 0 })
+  for index in 0..bouts_in_a_season {
+    verdict = verdicts.get(index) else :draw
+    season.bout = bout_with(verdict, if index < verdicts.size { struts } else { 0 }, strutter)
+    season.outcomes.push(Outcome { bout: season.bout, verdict, log_size: 0 })
   }
 
   season
