@@ -1,5 +1,5 @@
 import random
-import ./season { season_with }
+import ./season { Decision, play_out, season_with }
 import ./sides { Both }
 
 test "a deck's table has a column for each way in and out" {
@@ -40,6 +40,35 @@ test "the log dates each change" {
   ]
   expect log_line(:swap(Both { you: :barge, rival: :hook }), 2)
     == "In bout 2: You swapped a barge for Basalt's hook."
+}
+
+test "the log keeps the date on which each change was made, all season" (
+  seed: u64,
+  decisions: List<Decision>,
+) {
+  var season = Season(seed, 3), diary = List<Text>(), bout_number = 1, was_shopping = false
+  play_out(edit season, decisions, now => {
+    for change in now.decks.log[diary.size..] { diary.push(diary_entry(change, bout_number)) }
+    if was_shopping and now.phase is :fighting { bout_number += 1 }
+    was_shopping = now.phase is :shopping
+    if not diary.is_empty() { expect log(now) == diary }
+  })
+
+  expect bout_number == 7
+}
+
+// Words a change that's made during this bout, or in the break after it.
+fn diary_entry(change: Change, bout: Int) -> Text {
+  match change {
+    :swap(given) =>
+      "In bout {bout}: You swapped a {given.you.name} for Basalt's {given.rival.name}."
+    :bruise(:you) => "After bout {bout}: You took a bruise."
+    :bruise(:rival) => "After bout {bout}: Basalt took a bruise."
+    :purchase(:you, card) => "Before bout {bout + 1}: You bought a {card.name}."
+    :purchase(:rival, card) => "Before bout {bout + 1}: Basalt bought a {card.name}."
+    :removal(:you, card) => "Before bout {bout + 1}: You dropped a {card.name}."
+    :removal(:rival, card) => "Before bout {bout + 1}: Basalt dropped a {card.name}."
+  }
 }
 
 test "the mate only chooses at the end of the season" {

@@ -5,10 +5,10 @@ fn finish_bout(edit season: Season) {
 }
 
 // One decision of the player's. The slot is used during a bout, and the order during a break.
-data Decision { slot: Slot, order: Order? }
+pub data Decision { slot: Slot, order: Order? }
 
 // Makes these decisions over and over, and checks the season after each.
-fn play_out(edit season: Season, decisions: [Decision], inspect: fn(Season)) {
+pub fn play_out(edit season: Season, decisions: [Decision], inspect: fn(Season)) {
   var turn = 0
   while season.phase is not :over {
     decision = if decisions.is_empty() {

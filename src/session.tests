@@ -56,6 +56,54 @@ test "looking things up changes nothing" {
   expect future(session) == before
 }
 
+// Types each of these lines, which are separated by commas.
+fn session_after(lines: Str) -> Session {
+  var session = Session(1, 20)
+  for line in lines.split(',') { _ = session.answer(line) }
+  session
+}
+
+test "during a bout, decks lists each side's cards and discards, and neither hand" {
+  var session = Session(1, 1)
+  expect session.answer("decks")[1] == "  discarded: nothing"
+  expect session.answer("barge")[0] == "Basalt's ram overpowered your barge: 2 paces to Basalt."
+  expect session.answer("ram")[0] == "Your ram cut short Basalt's strut: 2 paces to you."
+  expect session.answer("decks").join("\n") == """
+    Your 10 cards: nudge, jab, barge x2, hook, ram, sidestep x2, strut x2
+      discarded: barge, ram
+    Basalt's 10 cards: nudge, jab, barge x2, hook, ram, sidestep x2, strut x2
+      discarded: ram, strut
+    """
+}
+
+test "during a break, decks lists each side's cards as they now are" {
+  var session = session_in_a_break()
+  _ = session.answer("buy hook")
+  expect session.answer("decks").join("\n") == """
+    Your 12 cards: nudge, jab, barge x2, hook x2, ram, sidestep x2, strut x2, bruise
+    Basalt's 11 cards: nudge, jab, barge x2, hook, ram, sidestep x2, strut x2, bellow
+    """
+}
+
+test "log lists the changes so far, with those of an unfinished bout" {
+  var session = session_after("1,2,3,1,2,3,1,drop bruise,next,1,2,3,1,2,3,1")
+  expect session.answer("log") == [
+    "In bout 1: You swapped a jab for Basalt's jab.",
+    "After bout 1: You took a bruise.",
+    "After bout 1: You took a bruise.",
+    "Before bout 2: You dropped a bruise.",
+    "In bout 2: You swapped a barge for Basalt's hook.",
+  ]
+}
+
+test "on quitting, an unfinished bout has no row in the report, but its hearts count" {
+  var session = session_after("1,2,3,1,2,3")  // You both strut in the sixth clash.
+  lines = session.answer("quit")
+  expect session.is_over() and lines[3].starts_with("Your deck")
+  expect lines.last_items(2)
+    == ["Hearts: you 3, Basalt 3", "You wandered off before Magnolia could choose."]
+}
+
 type Input = move(Slot) | name(cards.Card) | buy(cards.Card) | drop(cards.Card) | next | other(Text)
 
 fn Input.line(self) -> Text {
