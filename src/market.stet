@@ -2,7 +2,7 @@
 import random
 import ./bout { Bout }
 import ./cards { Card }
-import ./decks { Decks }
+import ./decks { Change, Decks }
 import ./sides { Side }
 
 pub const income = 5
@@ -17,22 +17,38 @@ const max_lessons = 2
 pub type Order = buy(Card) | drop(Card)
 pub type Refusal = not_on_offer | not_in_deck | deck_too_small | too_few_ferns(Int)
 
+// The log's entry for this order, when this side places it.
+pub spec fn Order.change(self, side: Side) -> Change {
+  match self {
+    :buy(card) => :purchase(side, card)
+    :drop(card) => :removal(side, card)
+  }
+}
+
 // One side's ferns, and the cards that it may buy, once each, before the next bout.
 pub type Stall {
   pub readonly ferns: Size = 0,
   pub readonly offers: List<Card> = [],
   pub readonly lessons: List<Card> = [],  // These offers are cheaper.
 }
+  claim not @offers.has(:bruise)
 
 pub fn Stall.new() -> Stall { Stall {} }
 
 // Draws the cards that both sides are offered after a bout.
 pub fn draw_stock(edit rng: random.Rng) -> List<Card> {
+  claim not result.has(:bruise)
+
   rng.sample(Card.all.filter(card => card != :bruise), stock_size)
 }
 
 // The best moves that the other side used in this bout, going by their prices.
 pub fn lessons_from(bout: Bout, pupil: Side) -> List<Card> {
+  // A lesson only tells a side of a card that it has already seen.
+  claim every card in result {
+    card != :bruise and bout.clashes.any(played => played.of(pupil.other()) == card)
+  }
+
   var shown = Card.all.filter(card => {
     card != :bruise and bout.clashes.any(played => played.of(pupil.other()) == card)
   })
@@ -44,7 +60,10 @@ pub fn lessons_from(bout: Bout, pupil: Side) -> List<Card> {
 
 // Pays the side its ferns, and replaces its offers.
 pub fn Stall.restock(edit self, stock: [Card], lessons: [Card]) {
+  proved require not stock.has(:bruise) and not lessons.has(:bruise)
   claim @ferns == old @ferns + income
+  claim @lessons == lessons
+  claim every card: Card { @offers.has(card) == (stock.has(card) or lessons.has(card)) }
 
   @ferns += income
   @lessons = lessons
@@ -53,6 +72,10 @@ pub fn Stall.restock(edit self, stock: [Card], lessons: [Card]) {
 
 pub fn Stall.price(self, order: Order) -> Int {
   claim if order != :buy(:bruise) { result >= 1 }
+  claim result == match order {
+    :buy(card) => if @lessons.has(card) { max(card.price - 2, 1) } else { card.price }
+    :drop(_) => 2
+  }
 
   match order {
     :buy(card) if @lessons.has(card) => max(card.price - lesson_discount, 1)
@@ -88,13 +111,17 @@ pub fn Stall.place(edit self, edit decks: Decks, side: Side, order: Order) {
 
   claim if fails { identical(self, old self) and identical(decks, old decks) }
   claim if succeeds { @ferns == old @ferns - (old self).price(order) }
+  claim if succeeds { decks.log == old decks.log + [order.change(side)] }
   claim if succeeds {
-    match order {
-      :buy(card) => decks.log == old decks.log + [:purchase(side, card)] and not @offers.has(card)
-      :drop(card) => decks.log == old decks.log + [:removal(side, card)]
+    every card: Card {
+      @offers.has(card) == ((old @offers).has(card) and order != :buy(card))
     }
   }
 
+  // Nothing is free.
+  claim if succeeds { @ferns < old @ferns }
+
+  claim @lessons == old @lessons
   claim decks.first == old decks.first
 
   if @refusal(decks.cards(side), order) is some(refusal) { fail refusal }

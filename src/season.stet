@@ -155,7 +155,26 @@ fn Season.run_rivals_errands(edit self) {
 // Buys or drops a card for you, or fails with a market.Refusal.
 pub fn Season.order(edit self, order: Order) {
   require @phase is :shopping
+  spec stall = (old @stalls).you
+  spec deck = (old @decks).piles.you
+  claim succeeds
+    == (stall.price(order) <= stall.ferns and match order {
+      :buy(card) => stall.offers.has(card)
+      :drop(card) => deck.copies(card) > 0 and deck.size() > 10
+    })
+
   claim if fails { identical(self, old self) }
+
+  // It's your deck that changes, and you who pay.
+  claim if succeeds { @decks.log == old @decks.log + [order.change(:you)] }
+  claim if succeeds { @stalls.you.ferns == stall.ferns - stall.price(order) }
+  claim if succeeds {
+    every card: Card {
+      @stalls.you.offers.has(card) == (stall.offers.has(card) and order != :buy(card))
+    }
+  }
+
+  claim @stalls.you.lessons == stall.lessons and @stalls.rival == (old @stalls).rival
 
   @stalls.you.place(edit @decks, :you, order)
 }
@@ -163,6 +182,8 @@ pub fn Season.order(edit self, order: Order) {
 pub fn Season.start_next_bout(edit self) {
   require @phase is :shopping
   claim @decks.log == old @decks.log
+  claim @stalls == old @stalls and @outcomes == old @outcomes
+  claim @phase is :fighting and @bout.clashes.is_empty()
 
   @decks.redeal()
   @bout = Bout()
