@@ -4,6 +4,10 @@ fn decks_of(yours: Card, rivals: Card) -> Decks {
   Decks(Both { you: List.filled(6, yours), rival: List.filled(6, rivals) }, edit rng)
 }
 
+pub fn rearrange_yours(edit decks: Decks, wanted: Card, edit rng: random.Rng) -> Slot {
+  piles.rearrange_unseen(edit decks.piles.you, wanted, edit rng)
+}
+
 test "equal shoves swap owners" {
   var decks = decks_of(:barge, :hook)
   expect decks.play(Both { you: 0, rival: 2 }) == Both<Card> { you: :barge, rival: :hook }

@@ -1,5 +1,18 @@
 const six: List<Card> = [:nudge, :jab, :barge, :hook, :trip, :strut]
 
+// Changes all that an opponent mustn't know: the hand, the draw order and the shuffles to come. The
+// new hand has the wanted card, whose slot is returned.
+pub fn rearrange_unseen(edit piles: Piles, wanted: Card, edit rng: random.Rng) -> Slot {
+  var others = piles.hand + piles.draw
+  _ = others.remove(others.find(wanted) else panic("the wanted card hasn't been discarded"))
+  rng.shuffle(edit others)
+  slot = rng.below(hand_size)
+  others.insert(slot, wanted)
+  draw = others.split_off(hand_size)
+  piles = Piles { hand: others, draw, discards: piles.discards, rng: random.new(rng.next()) }
+  slot
+}
+
 type Step = play(Slot) | swap(Slot, Card) | add(Card) | remove(Card) | redeal
 
 test "the piles hold the same cards as a plain list" (seed: u8, steps: List<Step>) {

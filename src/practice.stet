@@ -19,8 +19,35 @@ const min_gain_per_fern = 0.08
 // An order, and how many more hearts a bout it was worth than leaving the deck alone.
 pub data Trial { order: Order, gain: F64 }
 
+// What the rival does in a break, and how many orders it tried out.
+pub data Errands { placed: List<Trial> = [], trials: Size = 0 }
+
+// Keeps choosing the order that's the best value, until none is worth its price. It shops with
+// copies of the stall and the decks, so the caller still has to place the orders.
+pub fn plan_errands(
+  take stall: Stall,
+  mine: [Card],
+  theirs: [Card],
+  effort: Effort,
+  edit rng: random.Rng,
+) -> Errands {
+  // These copies are never played from, so any shuffle will do.
+  var any_shuffle = random.new(0)
+  var decks = Decks(Both { you: theirs, rival: mine }, edit any_shuffle), errands = Errands {}
+  loop {
+    trials = try_orders(stall, decks.cards(:rival), theirs, effort, edit rng)
+    errands.trials += trials.size
+    best = best_value(trials, stall) else return errands
+    stall.place(edit decks, :rival, best.order) catch _ {
+      panic("the rival only tries orders that its stall accepts")
+    }
+
+    errands.placed.push(best)
+  }
+}
+
 // Tries every order that the stall would accept.
-pub fn try_orders(
+fn try_orders(
   stall: Stall,
   mine: [Card],
   theirs: [Card],
@@ -39,7 +66,7 @@ pub fn try_orders(
 }
 
 // The trial that gained the most for its price, or none if nothing was worth it.
-pub fn best_value(trials: [Trial], stall: Stall) -> Trial? {
+fn best_value(trials: [Trial], stall: Stall) -> Trial? {
   best = try trials.max_by(trial => gain_per_fern(trial, stall))
   if gain_per_fern(best, stall) >= min_gain_per_fern { best } else { none }
 }

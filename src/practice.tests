@@ -21,6 +21,17 @@ test "it saves its ferns when nothing would help" {
   expect choice([], List.filled(6, Card.nudge), List.filled(6, Card.strut)) is none
 }
 
+test "it plans each order on the deck and the ferns that the last one left" {
+  var stall = Stall(), rng = random.new(1)
+  stall.restock([:hook], [])
+  mine = List.filled(6, Card.bruise) + List.filled(4, Card.hook)
+
+  // A deck of ten can't drop a card until it has bought one, and then the five ferns are gone.
+  errands = plan_errands(stall, mine, List.filled(10, Card.strut), 100, edit rng)
+  expect errands.placed.map(trial => trial.order) == [:buy(:hook), :drop(:bruise)]
+  expect errands.trials == 3
+}
+
 test "equal decks come out about even" {
   deck: List<Card> = [:nudge, :barge, :hook, :ram, :trip, :flare]
   expect average_margin(deck, deck, 2000, 1).abs() < 0.5

@@ -6,7 +6,7 @@ import ./cards { Card }
 import ./decks { Decks }
 import ./market { Order, Stall }
 import ./piles { Slot }
-import ./practice { Effort, Trial }
+import ./practice { Effort, Errands }
 import ./sides { Both, Side }
 import ./tactics
 import ./view { View }
@@ -30,9 +30,6 @@ pub type Phase = fighting | shopping | over
 
 // A bout that has ended. Its swaps and bruises are the last of the first `log_size` changes.
 pub data Outcome { bout: Bout, verdict: Verdict, log_size: Size }
-
-// What the rival did in a break, and how many orders it tried out.
-pub data Errands { placed: List<Trial> = [], trials: Size = 0 }
 
 pub type Season {
   pub readonly phase: Phase = :fighting,
@@ -133,22 +130,17 @@ fn Season.run_rivals_errands(edit self) {
     @decks.bruises_taken(side) == (old @decks).bruises_taken(side)
   }
 
-  @errands = Errands {}
-  loop {
-    trials = practice.try_orders(
-      @stalls.rival,
-      @decks.cards(:rival),
-      @decks.cards(:you),
-      @effort,
-      edit @rival_rng,
-    )
-    @errands.trials += trials.size
-    best = practice.best_value(trials, @stalls.rival) else return
-    @stalls.rival.place(edit @decks, :rival, best.order) catch _ {
-      panic("the rival only tries orders that its stall accepts")
+  @errands = practice.plan_errands(
+    @stalls.rival,
+    @decks.cards(:rival),
+    @decks.cards(:you),
+    @effort,
+    edit @rival_rng,
+  )
+  for trial in @errands.placed {
+    @stalls.rival.place(edit @decks, :rival, trial.order) catch _ {
+      panic("a copy of this stall accepted the same orders")
     }
-
-    @errands.placed.push(best)
   }
 }
 

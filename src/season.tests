@@ -93,6 +93,34 @@ test "the rival's first move is the same however your deck was shuffled" (seed: 
   expect season.play(0).rival == other.play(0).rival
 }
 
+test "the rival plays and shops the same all season, however your unseen cards lie" (
+  seed: u64,
+  choices: u64,
+) {
+  var season = new_season(seed), other = new_season(seed), rng = random.new(choices)
+  while season.phase is not :over {
+    if season.phase is :fighting {
+      slot = rng.below(3)
+      other_slot =
+        decks.rearrange_yours(edit other.decks, season.decks.piles.you.hand[slot], edit rng)
+      expect season.play(slot) == other.play(other_slot)
+    } else {
+      orders = season.stalls.you.possible_orders(season.decks.cards(:you))
+      if rng.choice(orders) is some(order) {
+        season.order(order)
+        other.order(order)
+      }
+
+      season.start_next_bout()
+      other.start_next_bout()
+    }
+
+    expect season.errands == other.errands and season.stalls == other.stalls
+    expect season.decks.log == other.decks.log
+    expect season.decks.piles.rival.hand == other.decks.piles.rival.hand
+  }
+}
+
 test "a bout teaches each side moves that the other played in it" {
   var season = new_season(u64(each(0..10)))
   finish_bout(edit season)
