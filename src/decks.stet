@@ -37,6 +37,14 @@ pub spec fn Change.gain(self, side: Side, card: Card) -> Int {
   }
 }
 
+// Equal shoves swap owners, and no other cards do.
+pub spec fn swaps_in(played: Both<Card>) -> [Change] {
+  are_equal_shoves = played.you.kind == :shove
+    and played.rival.kind == :shove
+    and played.you.force == played.rival.force
+  if are_equal_shoves { [:swap(played)] } else { [] }
+}
+
 // Each deck has its own generator, so that one side's shuffles never affect the other's.
 pub fn Decks.new(first: Both<List<Card>>, edit rng: random.Rng) -> Decks {
   require first.you.size >= min_deck_size, first.rival.size >= min_deck_size
@@ -68,12 +76,7 @@ pub fn Decks.play(edit self, slots: Both<Slot>) -> Both<Card> {
   }
 
   claim @first == old @first
-
-  // Equal shoves swap owners, and no other cards do.
-  spec are_equal_shoves = result.you.kind == :shove
-    and result.rival.kind == :shove
-    and result.you.force == result.rival.force
-  claim @log == if are_equal_shoves { old @log + [:swap(result)] } else { old @log }
+  claim @log == old @log + swaps_in(result)
 
   played = Both { you: @piles.you.hand[slots.you], rival: @piles.rival.hand[slots.rival] }
   if clash.locks_horns(played.you, played.rival) {

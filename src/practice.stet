@@ -3,7 +3,7 @@
 import random
 import ./bout { Bout }
 import ./cards { Card }
-import ./decks { Decks }
+import ./decks { Change, Decks }
 import ./market { Order, Stall }
 import ./sides { Both }
 import ./tactics
@@ -21,6 +21,12 @@ pub data Trial { order: Order, gain: F64 }
 
 // What the rival does in a break, and how many orders it tried out.
 pub data Errands { placed: List<Trial> = [], trials: Size = 0 }
+
+pub spec fn Errands.changes(self) -> [Change] { @placed.map(trial => trial.order.change(:rival)) }
+
+pub spec fn Errands.cost(self, stall: Stall) -> Int {
+  @placed.sum(trial => stall.price(trial.order))
+}
 
 // Keeps choosing the order that's the best value, until none is worth its price. It shops with
 // copies of the stall and the decks, so the caller still has to place the orders.

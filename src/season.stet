@@ -3,7 +3,7 @@
 import random
 import ./bout { Bout, Verdict, max_clashes }
 import ./cards { Card }
-import ./decks { Decks }
+import ./decks { Change, Decks, swaps_in }
 import ./market { Order, Stall }
 import ./piles { Slot }
 import ./practice { Effort, Errands }
@@ -62,7 +62,24 @@ pub fn Season.new(seed: u64, effort: Effort) -> Season {
 pub fn Season.play(edit self, slot: Slot) -> Both<Card> {
   require @phase is :fighting
   claim result.you == (old @decks).piles.you.hand[slot]
+  claim (old @decks).piles.rival.hand.has(result.rival)
   claim @bout.clashes == (old @bout).clashes + [result]
+  claim (@phase is :fighting) == (@bout.verdict() is none)
+
+  // These are the only changes to the decks.
+  claim @decks.log
+    == old @decks.log
+      + swaps_in(result)
+      + (if @bout.verdict() is some(verdict) { bruises_for(verdict) } else { [] })
+      + (if @phase is :shopping { @errands.changes() } else { [] })
+
+  // A break brings each side five ferns, and the rival pays for everything that it orders.
+  claim if @phase is :shopping {
+    @stalls.you.ferns == (old @stalls).you.ferns + 5
+      and @stalls.rival.ferns == (old @stalls).rival.ferns + 5 - @errands.cost(@stalls.rival)
+  } else {
+    @stalls == old @stalls
+  }
 
   // A side is bruised if it has just lost the bout, and only then.
   claim every side: Side {
@@ -96,7 +113,16 @@ pub fn rival_cannot_peek(take a: Season, take b: Season, slot_in_a: Slot, slot_i
   a.play(slot_in_a).rival == b.play(slot_in_b).rival
 }
 
+spec fn bruises_for(verdict: Verdict) -> [Change] {
+  match verdict {
+    :draw => []
+    :win(winner) => [:bruise(winner.other())]
+    :rout(winner) => [:bruise(winner.other()), :bruise(winner.other())]
+  }
+}
+
 fn add_bruises(edit decks: Decks, verdict: Verdict) {
+  claim decks.log == old decks.log + bruises_for(verdict)
   claim every side: Side {
     decks.bruises_taken(side) == (old decks).bruises_taken(side) + verdict.bruises(side)
   }
@@ -104,14 +130,17 @@ fn add_bruises(edit decks: Decks, verdict: Verdict) {
   winner = verdict.winner() else return
   loser = winner.other()
   for done in 0..verdict.bruises(loser) {
-    invariant decks.bruises_taken(loser) == (old decks).bruises_taken(loser) + done
-    invariant decks.bruises_taken(winner) == (old decks).bruises_taken(winner)
+    invariant decks.log == old decks.log + bruises_for(verdict)[..done]
 
     decks.bruise(loser)
   }
 }
 
 fn Season.open_market(edit self) {
+  claim @decks.log == old @decks.log + @errands.changes()
+  claim @stalls.you.ferns == (old @stalls).you.ferns + market.income
+  claim @stalls.rival.ferns
+    == (old @stalls).rival.ferns + market.income - @errands.cost(@stalls.rival)
   claim every side: Side {
     @decks.bruises_taken(side) == (old @decks).bruises_taken(side)
   }
@@ -126,6 +155,9 @@ fn Season.open_market(edit self) {
 
 // The rival shops first, so you get to answer what it buys.
 fn Season.run_rivals_errands(edit self) {
+  claim @decks.log == old @decks.log + @errands.changes()
+  claim @stalls.you == (old @stalls).you and @stalls.rival.lessons == (old @stalls).rival.lessons
+  claim @stalls.rival.ferns == (old @stalls).rival.ferns - @errands.cost(@stalls.rival)
   claim every side: Side {
     @decks.bruises_taken(side) == (old @decks).bruises_taken(side)
   }
@@ -137,7 +169,13 @@ fn Season.run_rivals_errands(edit self) {
     @effort,
     edit @rival_rng,
   )
-  for trial in @errands.placed {
+  for at, trial in @errands.placed {
+    invariant @decks.log == old @decks.log + @errands.changes()[..at]
+    invariant @stalls.rival.lessons == (old @stalls).rival.lessons
+    invariant @stalls.rival.ferns
+      == (old @stalls).rival.ferns
+        - @errands.placed[..at].sum(done => (old @stalls).rival.price(done.order))
+
     @stalls.rival.place(edit @decks, :rival, trial.order) catch _ {
       panic("a copy of this stall accepted the same orders")
     }
