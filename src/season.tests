@@ -138,6 +138,53 @@ test "the rival pays for what it buys" {
   expect season.errands.trials > 0 and season.stalls.rival.ferns == 5 - spent
 }
 
+// A plain model of one side's stall, from README.md.
+data Purse { ferns: Int = 0, prices: Map<Card, Int> = Map() }
+
+fn Purse.start_break(edit self, stock: [Card], seen: [Card]) {
+  @ferns += 5
+  @prices = Map.of(stock, card => (card, Int(card.price)))
+  moves = Set.of(seen).keys().filter(card => card != :bruise)
+  for card in moves.sorted_by(move => (-move.price, Int(move))).first_items(2) {
+    @prices[card] = max(card.price - 2, 1)
+  }
+}
+
+fn Purse.buy(edit self, card: Card) {
+  @ferns -= @prices.swap_remove(card) else panic("it wasn't on offer")
+}
+
+test "in every break, both sides get their offers and pay for what the log says they ordered" (
+  seed: u64,
+  decisions: List<Decision>,
+) {
+  var season = new_season(seed), stock_rng = random.stream(seed, 1)
+  var purses = Both { you: Purse {}, rival: Purse {} }, breaks = 0, changes_read = 0
+  play_out(edit season, decisions, now => {
+    if now.phase is :shopping and now.outcomes.size > breaks {
+      breaks += 1
+      stock = market.draw_stock(edit stock_rng)
+      purses.you.start_break(stock, now.bout.clashes.map(played => played.rival))
+      purses.rival.start_break(stock, now.bout.clashes.map(played => played.you))
+    }
+
+    for change in now.decks.log[changes_read..] {
+      if change is :purchase(side, card) { purses.of(side).buy(card) }
+      if change is :removal(side, _) { purses.of(side).ferns -= 2 }
+    }
+
+    changes_read = now.decks.log.size
+    for side in Side.all {
+      stall = now.stalls.of(side)
+      expect stall.ferns == purses.of(side).ferns
+      expect Map.of(stall.offers, card => (card, stall.price(:buy(card)))) == purses.of(side).prices
+      expect now.decks.cards(side).size >= 10
+    }
+  })
+
+  expect breaks == 6
+}
+
 // A bout with this verdict, which opens with this many struts by one side.
 fn bout_with(verdict: Verdict, struts: Int, strutter: Side) -> Bout {
   var bout = Bout()
