@@ -43,6 +43,7 @@ pub fn Piles.new(take deck: List<Card>, take rng: random.Rng) -> Piles {
 // The whole deck.
 pub fn Piles.cards(self) -> List<Card> {
   claim every card: Card { result.count_of(card) == @copies(card) }
+  claim is_in_table_order(result)
 
   in_table_order(@hand + @draw + @discards)
 }

@@ -11,6 +11,8 @@ import ./sides { Both, Side }
 import ./tactics
 import ./view { View }
 
+part secrecy
+
 pub const bouts_in_a_season = 7
 
 const first_deck: List<Card> = [
@@ -58,7 +60,8 @@ pub fn Season.new(seed: u64, effort: Effort) -> Season {
   }
 }
 
-// Reveals your card together with the rival's, and ends the bout if that decides it.
+// Reveals your card together with the rival's, and ends the bout if that decides it. If a break
+// follows, the rival does its shopping.
 pub fn Season.play(edit self, slot: Slot) -> Both<Card> {
   require @phase is :fighting
   claim result.you == (old @decks).piles.you.hand[slot]
@@ -87,6 +90,20 @@ pub fn Season.play(edit self, slot: Slot) -> Both<Card> {
       == (@bout.verdict()?.winner() == side.other())
   }
 
+  played = @fight(slot)
+  if @phase is :shopping {
+    @open_market()
+    @run_rivals_errands()
+  }
+
+  played
+}
+
+// The part of `play` that comes before any break.
+fn Season.fight(edit self, slot: Slot) -> Both<Card> {
+  require @phase is :fighting
+  claim @decks.first == old @decks.first
+
   rival = tactics.choose(View(@decks, @bout, :rival), edit @rival_rng)
   played = @decks.play(Both { you: slot, rival })
   @bout.record(played)
@@ -95,22 +112,7 @@ pub fn Season.play(edit self, slot: Slot) -> Both<Card> {
   add_bruises(edit @decks, verdict)
   @outcomes.push(Outcome { bout: @bout, verdict, log_size: @decks.log.size })
   @phase = if @outcomes.size == bouts_in_a_season { :over } else { :shopping }
-  if @phase is :shopping { @open_market() }
   played
-}
-
-// The rival plays the same card in two seasons that differ only in what you hold, the order of your
-// draw pile, the shuffles to come, and the card that you reveal.
-pub fn rival_cannot_peek(take a: Season, take b: Season, slot_in_a: Slot, slot_in_b: Slot) -> Bool {
-  proved require a.phase is :fighting and b.phase is :fighting
-  proved require a.bout == b.bout and identical(a.rival_rng, b.rival_rng)
-  proved require a.decks.piles.rival.hand == b.decks.piles.rival.hand
-  proved require a.decks.piles.you.discards == b.decks.piles.you.discards
-  proved require every card: Card { a.decks.copies(:you, card) == b.decks.copies(:you, card) }
-  claim result
-
-  proof view.your_hand_is_hidden(a.decks, b.decks, a.bout)
-  a.play(slot_in_a).rival == b.play(slot_in_b).rival
 }
 
 spec fn bruises_for(verdict: Verdict) -> [Change] {
@@ -137,24 +139,15 @@ fn add_bruises(edit decks: Decks, verdict: Verdict) {
 }
 
 fn Season.open_market(edit self) {
-  claim @decks.log == old @decks.log + @errands.changes()
-  claim @stalls.you.ferns == (old @stalls).you.ferns + market.income
-  claim @stalls.rival.ferns
-    == (old @stalls).rival.ferns + market.income - @errands.cost(@stalls.rival)
-  claim every side: Side {
-    @decks.bruises_taken(side) == (old @decks).bruises_taken(side)
-  }
-
   stock = market.draw_stock(edit @stock_rng)
-  for side in Side.all {
-    @stalls.of(side).restock(stock, market.lessons_from(@bout, side))
-  }
-
-  @run_rivals_errands()
+  @stalls.you.restock(stock, market.lessons_from(@bout, :you))
+  @stalls.rival.restock(stock, market.lessons_from(@bout, :rival))
 }
 
 // The rival shops first, so you get to answer what it buys.
 fn Season.run_rivals_errands(edit self) {
+  claim rivals_plan(old self) returns _ and identical(rivals_plan(old self), (@errands, @rival_rng))
+  claim @decks.first == old @decks.first
   claim @decks.log == old @decks.log + @errands.changes()
   claim @stalls.you == (old @stalls).you and @stalls.rival.lessons == (old @stalls).rival.lessons
   claim @stalls.rival.ferns == (old @stalls).rival.ferns - @errands.cost(@stalls.rival)
