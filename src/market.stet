@@ -3,6 +3,7 @@ import random
 import ./bout { Bout }
 import ./cards { Card }
 import ./decks { Change, Decks }
+import ./piles { Piles }
 import ./sides { Side }
 
 pub const income = 5
@@ -84,6 +85,13 @@ pub fn Stall.price(self, order: Order) -> Int {
   }
 }
 
+pub spec fn Stall.accepts(self, deck: Piles, order: Order) -> Bool {
+  @price(order) <= @ferns and match order {
+    :buy(card) => @offers.has(card)
+    :drop(card) => deck.copies(card) > 0 and deck.size() > 10
+  }
+}
+
 pub fn Stall.refusal(self, deck: [Card], order: Order) -> Refusal? {
   match order {
     :buy(card) if not @offers.has(card) => :not_on_offer
@@ -102,13 +110,7 @@ pub fn Stall.possible_orders(self, deck: [Card]) -> List<Order> {
 
 // Carries out an order for the side that owns this stall, or fails with a Refusal.
 pub fn Stall.place(edit self, edit decks: Decks, side: Side, order: Order) {
-  claim succeeds
-    == ((old self).price(order) <= old @ferns and match order {
-      :buy(card) => (old @offers).has(card)
-      :drop(card) =>
-        (old decks).copies(side, card) > 0 and (old decks).piles.of(side).size() > smallest_deck
-    })
-
+  claim succeeds == (old self).accepts((old decks).piles.of(side), order)
   claim if fails { identical(self, old self) and identical(decks, old decks) }
   claim if succeeds { @ferns == old @ferns - (old self).price(order) }
   claim if succeeds { decks.log == old decks.log + [order.change(side)] }

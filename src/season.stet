@@ -49,8 +49,21 @@ pub type Season {
   claim if @phase is :fighting { @bout.clashes.size < max_clashes }
   claim @outcomes.size <= bouts_in_a_season
   claim (@phase is :over) == (@outcomes.size == bouts_in_a_season)
+  claim (@phase is :fighting) == (@bout.verdict() is none)
+  // The report's winners are the real ones.
+  claim every outcome in @outcomes { outcome.bout.verdict() == outcome.verdict }
+  // The log would account for any deck at all, if it or the first cards could be rewritten.
+  claim every method {
+    @decks.first == old @decks.first and (old @decks.log).is_prefix_of(@decks.log)
+  }
+  claim every method { (old @outcomes).is_prefix_of(@outcomes) }
 
 pub fn Season.new(seed: u64, effort: Effort) -> Season {
+  // Both sides start alike.
+  claim result.decks.first.you == result.decks.first.rival and result.decks.log.is_empty()
+  claim result.stalls.you.ferns == 0 and result.stalls.rival.ferns == 0
+  claim result.outcomes.is_empty() and result.bout.clashes.is_empty()
+
   var deck_rng = random.stream(seed, 0)
   Season {
     decks: Decks(Both { you: first_deck, rival: first_deck }, edit deck_rng),
@@ -67,7 +80,10 @@ pub fn Season.play(edit self, slot: Slot) -> Both<Card> {
   claim result.you == (old @decks).piles.you.hand[slot]
   claim (old @decks).piles.rival.hand.has(result.rival)
   claim @bout.clashes == (old @bout).clashes + [result]
-  claim (@phase is :fighting) == (@bout.verdict() is none)
+
+  // A bout is counted once, when it ends.
+  claim @outcomes.size == old @outcomes.size + Int(@phase is not :fighting)
+  claim if @phase is not :fighting { @outcomes.last()?.bout == @bout }
 
   // These are the only changes to the decks.
   claim @decks.log
@@ -179,13 +195,7 @@ fn Season.run_rivals_errands(edit self) {
 pub fn Season.order(edit self, order: Order) {
   require @phase is :shopping
   spec stall = (old @stalls).you
-  spec deck = (old @decks).piles.you
-  claim succeeds
-    == (stall.price(order) <= stall.ferns and match order {
-      :buy(card) => stall.offers.has(card)
-      :drop(card) => deck.copies(card) > 0 and deck.size() > 10
-    })
-
+  claim succeeds == stall.accepts((old @decks).piles.you, order)
   claim if fails { identical(self, old self) }
 
   // It's your deck that changes, and you who pay.
@@ -198,6 +208,7 @@ pub fn Season.order(edit self, order: Order) {
   }
 
   claim @stalls.you.lessons == stall.lessons and @stalls.rival == (old @stalls).rival
+  claim @phase is :shopping and @outcomes == old @outcomes
 
   @stalls.you.place(edit @decks, :you, order)
 }

@@ -1,5 +1,5 @@
 // Answers each line that the player types, with the lines to print.
-import ./cards { listing }
+import ./cards { Card, listing }
 import ./commands { Command }
 import ./help
 import ./market { Order, Refusal }
@@ -22,6 +22,12 @@ pub fn Session.opening(self) -> List<Text> { [help.welcome(@seed)] + @bout_openi
 
 pub fn Session.answer(edit self, line: Str) -> List<Text> {
   require not @is_over()
+
+  // A line that's refused, or that only looks something up, changes nothing.
+  claim match commands.parse(line) {
+    some(command) => is_carried_out(command, old @season, @season)
+    none => identical(self, old self)
+  }
 
   command =
     commands.parse(line) else return ["That's no command or card. Type help for the commands."]
@@ -53,6 +59,30 @@ pub fn Session.answer(edit self, line: Str) -> List<Text> {
       report.season_report(@season)
     }
   }
+}
+
+spec fn is_carried_out(command: Command, before: Season, after: Season) -> Bool {
+  hand = before.decks.piles.you.hand
+  stall = before.stalls.you
+  match (before.phase, command) {
+    (:fighting, :play_slot(slot)) => is_one_clash(hand[slot], before, after)
+    (:fighting, :play_card(card)) if hand.has(card) => is_one_clash(card, before, after)
+    (:shopping, :order(order)) if stall.accepts(before.decks.piles.you, order) => after.decks.log
+        == before.decks.log + [order.change(:you)]
+      and after.stalls.you.ferns == stall.ferns - stall.price(order)
+      and after.stalls.rival == before.stalls.rival
+    (:shopping, :next) => after.phase is :fighting
+      and after.bout.clashes.is_empty()
+      and after.decks.log == before.decks.log
+      and after.stalls == before.stalls
+    else => identical(after, before)
+  }
+}
+
+spec fn is_one_clash(yours: Card, before: Season, after: Season) -> Bool {
+  after.bout.clashes.last() is some(played)
+    and played.you == yours
+    and after.bout.clashes == before.bout.clashes + [played]
 }
 
 fn Session.prompt(self) -> List<Text> {
