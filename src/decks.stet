@@ -64,6 +64,7 @@ pub fn Decks.cards(self, side: Side) -> List<Card> {
 
 pub fn Decks.redeal(edit self) {
   claim @first == old @first and @log == old @log
+  claim every side: Side { @piles.of(side).discards.is_empty() }
 
   @piles.you.redeal()
   @piles.rival.redeal()

@@ -33,3 +33,14 @@ test "purchases, removals and bruises are logged in order" {
   expect cards.listing(decks.cards(:rival)) == "strut x6, bruise"
   expect decks.log == [:purchase(:you, :charge), :bruise(:rival), :removal(:you, :barge)]
 }
+
+test "equal decks are shuffled apart, so the rival's own hand doesn't give yours away" {
+  deck: List<Card> = [:nudge, :jab, :barge, :hook, :trip, :strut]
+  var rng = random.new(1), pairs = Set<(Card, Card)>()
+  for _ in 0..1000 {
+    decks = Decks(Both { you: deck, rival: deck }, edit rng)
+    pairs.add((decks.piles.you.hand[0], decks.piles.rival.hand[0]))
+  }
+
+  expect pairs.size == 6 * 6
+}

@@ -34,6 +34,7 @@ pub fn Piles.size(self) -> Int { @hand.size + @draw.size + @discards.size }
 pub fn Piles.new(take deck: List<Card>, take rng: random.Rng) -> Piles {
   require deck.size >= min_deck_size
   claim every card: Card { result.copies(card) == (old deck).count_of(card) }
+  claim result.discards.is_empty()
 
   rng.shuffle(edit deck)
   draw = deck.split_off(hand_size)
@@ -57,7 +58,7 @@ pub fn Piles.unseen(self) -> List<Card> {
   claim is_in_table_order(result)
 
   // It always has more cards than the hand.
-  claim result.size >= hand_size + min_draw_size
+  claim result.size >= @hand.size + 2
 
   in_table_order(@hand + @draw)
 }
@@ -83,6 +84,7 @@ fn in_table_order(cards: [Card]) -> List<Card> {
 // Gathers all the cards, shuffles them and deals a new hand.
 pub fn Piles.redeal(edit self) {
   claim every card: Card { @copies(card) == (old self).copies(card) }
+  claim @discards.is_empty()
 
   self = Piles(@cards(), @rng)
 }
@@ -94,6 +96,11 @@ pub fn Piles.play(edit self, slot: Slot, discarded: Card) {
     @copies(card)
       == (old self).copies(card) - Int(card == (old @hand)[slot]) + Int(card == discarded)
   }
+
+  claim every kept in 0..hand_size { kept == slot or @hand[kept] == (old @hand)[kept] }
+
+  // The discards are shuffled back in when fewer than two cards are left to draw.
+  claim @discards == if old @draw.size - 1 < 2 { [] } else { old @discards + [discarded] }
 
   @hand[slot] = @draw.pop() else panic("the draw pile never runs out")
   @discards.push(discarded)

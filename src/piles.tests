@@ -59,3 +59,20 @@ test "each deal is shuffled afresh" {
 
   expect hands.size == 6 * 5 * 4
 }
+
+test "the discards are shuffled as they go back, so watching them doesn't give the order away" {
+  var orders = Set<List<Card>>()
+  for seed in 0..100 {
+    var piles = Piles {
+      hand: six[..3],
+      draw: six[3..5],
+      discards: six[5..],
+      rng: random.new(u64(seed)),
+    }
+
+    piles.play(0, piles.hand[0])
+    orders.add(piles.draw)
+  }
+
+  expect orders.size == 3 * 2
+}

@@ -1,7 +1,7 @@
 // How the computer shops: it tries out each order in simulated bouts. It's given the lists of both
 // decks, and shuffles its own copies of them.
 import random
-import ./bout { Bout }
+import ./bout { Bout, max_clashes }
 import ./cards { Card }
 import ./decks { Change, Decks }
 import ./market { Order, Stall }
@@ -41,6 +41,8 @@ pub fn plan_errands(
   var any_shuffle = random.new(0)
   var decks = Decks(Both { you: theirs, rival: mine }, edit any_shuffle), errands = Errands {}
   loop {
+    decreases stall.ferns
+
     trials = try_orders(stall, decks.cards(:rival), theirs, effort, edit rng)
     errands.trials += trials.size
     best = best_value(trials, stall) else return errands
@@ -103,6 +105,8 @@ fn average_margin(mine: [Card], theirs: [Card], effort: Effort, seed: u64) -> F6
 fn simulated_margin(mine: [Card], theirs: [Card], edit rng: random.Rng) -> F64 {
   var decks = Decks(Both { you: theirs, rival: mine }, edit rng), bout = Bout()
   loop {
+    decreases max_clashes - bout.clashes.size
+
     if bout.verdict() is some(verdict) {
       hearts = bout.total_hearts(:rival) - bout.total_hearts(:you)
       bruises = verdict.bruises(:you) - verdict.bruises(:rival)

@@ -218,6 +218,7 @@ pub fn Season.start_next_bout(edit self) {
   claim @decks.log == old @decks.log
   claim @stalls == old @stalls and @outcomes == old @outcomes
   claim @phase is :fighting and @bout.clashes.is_empty()
+  claim every side: Side { @decks.piles.of(side).discards.is_empty() }
 
   @decks.redeal()
   @bout = Bout()

@@ -22,6 +22,7 @@ pub fn Session.opening(self) -> List<Text> { [help.welcome(@seed)] + @bout_openi
 
 pub fn Session.answer(edit self, line: Str) -> List<Text> {
   require not @is_over()
+  claim terminates
 
   // A line that's refused, or that only looks something up, changes nothing.
   claim match commands.parse(line) {
