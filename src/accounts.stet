@@ -15,10 +15,23 @@ pub data Account {
 
 spec fn Account.net_change(self) -> Int { @bought - @dropped + @taken - @given + @bruised }
 
+// Whether each figure counts its own kind of change.
+spec fn Account.tallies(self, log: [Change], side: Side, card: Card) -> Bool {
+  @bought == log.count_of(:purchase(side, card))
+    and @dropped == log.count_of(:removal(side, card))
+    and @taken == log.count(change => change is :swap(given) and given.of(side.other()) == card)
+    and @given == log.count(change => change is :swap(given) and given.of(side) == card)
+    and @bruised == if card == :bruise { log.count_of(:bruise(side)) } else { 0 }
+}
+
 pub fn Account.new(decks: Decks, side: Side, card: Card) -> Account {
   claim result.first == decks.first.of(side).count_of(card)
   claim result.last == decks.copies(side, card)
   claim result.first + result.net_change() == result.last
+  claim result.tallies(decks.log, side, card)
+
+  // The report leaves out no card that the deck started or ended with.
+  claim if result.first > 0 or result.last > 0 { result.is_used() }
 
   var account = Account {
     first: decks.first.of(side).count(each => each == card),
@@ -27,6 +40,7 @@ pub fn Account.new(decks: Decks, side: Side, card: Card) -> Account {
 
   for at, change in decks.log {
     invariant account.net_change() == decks.log[..at].sum(done => done.gain(side, card))
+    invariant account.tallies(decks.log[..at], side, card)
 
     match change {
       :purchase(buyer, bought) => if buyer == side and bought == card { account.bought += 1 }
