@@ -23,6 +23,10 @@ pub type Bout {
     @paces.of(side) == @clashes.sum(played => won_by(side, played).paces)
       and @hearts.of(side) == @clashes.sum(played => won_by(side, played).hearts)
   }
+  // A loose limit, which is enough to show that adding up scores can't overflow.
+  claim every side: Side {
+    0 <= @paces.of(side) <= 9 * @clashes.size and 0 <= @hearts.of(side) <= 9 * @clashes.size
+  }
 
 spec fn won_by(side: Side, played: Both<Card>) -> clash.Winnings {
   clash.winnings(played.of(side), played.of(side.other()))

@@ -22,7 +22,15 @@ pub fn Session.opening(self) -> List<Text> { [help.welcome(@seed)] + @bout_openi
 
 pub fn Session.answer(edit self, line: Str) -> List<Text> {
   require not @is_over()
+
+  // No line hangs the game. None crashes it either, but opening a break is only tested for that.
   claim terminates
+  claim never panics except [
+    market.Stall.restock,
+    practice.deck_after,
+    practice.plan_errands,
+    Season.run_rivals_errands,
+  ]
 
   // A line that's refused, or that only looks something up, changes nothing.
   claim match commands.parse(line) {
