@@ -16,3 +16,9 @@ test "a rout is told with its bruises" {
     "You limped off with 2 bruises.",
   ]
 }
+
+test "a win and a draw are told too" {
+  expect tell_verdict(:win(:you))
+    == ["You held more ground, and won the bout and 6 hearts!", "Basalt limped off with 1 bruise."]
+  expect tell_verdict(:draw) == ["The bout was a draw. You both backed away, snorting."]
+}

@@ -85,6 +85,40 @@ test "during a break, decks lists each side's cards as they now are" {
     """
 }
 
+test "a bout's last clash is followed by the ring, the verdict, the hearts and the break" {
+  var session = session_after("1,2,3,1,2,3")
+  expect session.answer("1")[..8].join("\n") == """
+    Basalt's hook overpowered your nudge: 3 paces to Basalt.
+
+    You | >< . . . . . . . . . . . . . . | Basalt   you're 7 behind
+    Basalt drove you out of the ring, and won the bout and 6 hearts!
+    You limped off with 2 bruises.
+    Hearts: you 3, Basalt 9
+
+    --- Between bouts ---
+    """
+}
+
+test "you're told of every order that the rival places" {
+  var session = Session(u64(each(0..5)), 3)
+  while not session.is_over() {
+    changes_before = session.season.decks.log.size
+    lines = session.answer(if session.season.phase is :fighting { "1" } else { "next" })
+    told = lines.filter(line => line.ends_with("hearts a bout better)"))
+    lessons = session.season.stalls.rival.lessons
+    logged = session.season.decks.log[changes_before..].filter_map(change => match change {
+      :purchase(:rival, card) if lessons.has(card) =>
+        some("  bought a {card.name}, your own move (")
+      :purchase(:rival, card) => some("  bought a {card.name} (")
+      :removal(:rival, card) => some("  dropped a {card.name} (")
+      else => none
+    })
+
+    expect told.size == logged.size
+    for at, line in told { expect line.starts_with(logged[at]) }
+  }
+}
+
 test "log lists the changes so far, with those of an unfinished bout" {
   var session = session_after("1,2,3,1,2,3,1,drop bruise,next,1,2,3,1,2,3,1")
   expect session.answer("log") == [
