@@ -20,7 +20,7 @@ pub type Piles {
   pub readonly discards: List<Card>,
   rng: random.Rng,
 }
-  claim @hand.size == hand_size and @draw.size >= min_draw_size
+  claim @hand.size == 3 and @draw.size >= min_draw_size
   claim @hand.size + @draw.size + @discards.size >= min_deck_size
 
 // How many of this card the deck has, wherever they are.

@@ -47,8 +47,8 @@ pub type Season {
 }
   // A bout that's being fought can always take another clash.
   claim if @phase is :fighting { @bout.clashes.size < max_clashes }
-  claim @outcomes.size <= bouts_in_a_season
-  claim (@phase is :over) == (@outcomes.size == bouts_in_a_season)
+  claim @outcomes.size <= 7
+  claim (@phase is :over) == (@outcomes.size == 7)
   claim (@phase is :fighting) == (@bout.verdict() is none)
   // The report's winners are the real ones.
   claim every outcome in @outcomes { outcome.bout.verdict() == outcome.verdict }
