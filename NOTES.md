@@ -20,6 +20,7 @@ SPEC.md is a short brief, so the cards, the prices and the scoring are ours. Two
 - The discards are shuffled back in when fewer than two cards are left to draw.
 - A swapped card goes to its new owner's discards, so it can come up again in the same bout. Two copies of the same shove swap too, and that's logged.
 - Two displays both land. A bout that ends level is a draw, with no bruise and no hearts for a win.
+- When moves of the same price could be learned, those that `cards` lists first are.
 - Each offer can be bought once by each side, and lasts for one break. A learned move costs at least one fern. Bruises can't be bought or learned.
 - Dropping any card costs two ferns, and is refused if the deck would have fewer than ten cards. Unspent ferns are kept.
 - Basalt shops first, and you see what it did. There's no shopping after the last bout.

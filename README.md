@@ -26,13 +26,37 @@ In each clash you both reveal one of three cards. Type `1`, `2`, `3` or the card
 At any time, type `decks`, `log`, `cards`, `rules`, `help` or `quit`.
 
 ## What's proved
-- Each deck always holds exactly its first cards, with the purchases, removals, swaps and bruises in the log. No deal or reshuffle loses or duplicates a card.
+**The decks**
+- Each deck always holds exactly its first cards, with the purchases, removals, swaps and bruises in the log. The log is only ever added to. No deal or reshuffle loses or duplicates a card.
+- A clash logs a swap if the cards are equal shoves, then the loser's bruises if it ends the bout, then Basalt's orders if a break follows, and nothing else.
+- A hand always has three cards. A bout starts with no discards, and they go back to the draw pile when that has fewer than two cards.
+
+**What Basalt knows**
 - Basalt plays the same card whatever is in your hand, however your draw pile is ordered and whichever card you reveal, as long as you own the same cards and have the same discards. The cards that it can't see always outnumber your hand by two or more.
-- In a clash, equal shoves swap owners and no other cards do. Both sides are scored by the same rule, and a bruise wins nothing.
-- A clash bruises a side if it loses them the bout, and not otherwise.
-- An order goes through only if its side has the ferns, and takes just its price. A refused order changes nothing.
-- A hand always has three cards, a bout at most eight clashes, and a season at most seven bouts.
-- The figures worked out for each card in the report lead from its first count to its count in the real deck.
+- After the same clashes, with the same log and discards, it also shops the same, whatever you still hold and however your draw pile is ordered.
+- Each of those two proofs is about one clash and any shopping after it, in which Basalt has the same hand and the same luck. That its own shuffles are independent of yours is only tested.
+
+**Bouts**
+- A bout ends after eight clashes or at a lead of seven, and no sooner. The side that's ahead wins it and six hearts, and it's a draw only if the paces are level. The loser takes one bruise, or two for a rout.
+- A bout's paces and hearts come from the cards that were played, by the same rule for both sides. A bruise wins nothing.
+- A season ends at its seventh bout. Given each side's totals, Magnolia goes by hearts and then by wins.
+
+**Ferns**
+- Each side starts with none and gets five in each break. In every break, Basalt pays the price of each order that's logged for it. No order is free, and no bruise is on offer.
+- Your order goes through exactly when you have the ferns, and the card is on offer or, for a drop, is in your deck of more than ten. It changes only your deck, and takes just its price, from you. A drop costs two ferns, and a learned move two less than usual, but at least one.
+
+**Commands and the report**
+- Once a line has been read as a command, it plays your card once, places your order, starts the next bout or leaves the season as it was. So a refused command costs nothing.
+- The game never hangs while answering a line, and never crashes there, unless memory runs out or one of the checks at run time below fails.
+- The figures worked out for each card in the report each count their own kind of change in the log, and lead from its first count to its count in the real deck.
 
 ## What's only tested
-Which card beats which and by how much, the prices and lessons, the mate's choice, how well Basalt plays and shops, reading commands, and all the printed text, including which column of the report a figure goes in. That a season can always be finished is tested with generated input. Indexes and arithmetic are checked at run time wherever the compiler didn't prove them safe.
+- Which card beats which and by how much, and that shuffles mix the cards.
+- Which moves are learned and which cards each side is offered. A plain model checks those in every break of generated seasons.
+- That Basalt plays and shops the same for a whole season while your unseen cards are rearranged, and how well it does either.
+- Adding up the season's hearts and wins.
+- Reading a line as a command, and the printed text. That includes the report's tables and endings, the log's dates and `decks`. No test reads the wording of `help`, `rules` or `cards`.
+- That a season can always be finished, which is tested with generated input.
+
+## What's checked at run time
+When a break opens, the game checks that Basalt's imagined decks are large enough to deal, that each of its orders is one that its stall accepts, and that nobody's ferns overflow. If a check failed, the game would stop.
