@@ -6,6 +6,8 @@ fn eleven_shoves_each() -> Decks {
 }
 
 fn stall_with(stock: [Card], lessons: [Card] = []) -> Stall {
+  require not stock.has(:bruise) and not lessons.has(:bruise)
+
   var stall = Stall()
   stall.restock(stock, lessons)
   stall
