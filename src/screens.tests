@@ -16,6 +16,24 @@ test "a clash shows your hand, and only the count of the rival's cards" {
     """
 }
 
+test "after a reshuffle, the rival can really hold the cards that come back on its list" {
+  var listed = Set<Card>(), held = Set<Card>()
+  for seed in 0..200 {
+    var season = Season(u64(seed), 1)
+    while season.phase is :fighting and season.bout.clashes.size < 6 { _ = season.play(0) }
+    if season.phase is not :fighting { continue }
+
+    // It starts with one ram and one jab, so it can only hold a played one by drawing it again.
+    for card in [Card.ram, Card.jab] {
+      if not season.bout.clashes.any(played => played.rival == card) { continue }
+      if clash(season)[2].contains(card.name) { listed.add(card) }
+      if season.decks.piles.rival.hand.has(card) { held.add(card) }
+    }
+  }
+
+  expect listed.size == 2 and held == listed
+}
+
 test "a break shows the lessons, the rival's shopping and your offers" {
   var season = Season(1, 20)
   while season.phase is :fighting { _ = season.play(0) }
