@@ -76,3 +76,26 @@ test "the discards are shuffled as they go back, so watching them doesn't give t
 
   expect orders.size == 3 * 2
 }
+
+// Follows many shuffles of one deck that an opponent can't tell apart, since the same cards have
+// been played from each.
+test "a card is counted as unseen exactly when it could be in the hand" (seed: u64) {
+  var rng = random.new(seed)
+  kinds = rng.sample(Card.all, 1 + rng.below(6))
+  deck = List.filled_by(6 + rng.below(7), _ => kinds[rng.below(kinds.size)])
+  var shuffles = List.filled_by(300, _ => Piles(deck, random.new(rng.next())))
+  for _ in 0..8 {
+    played = shuffles[0].hand[rng.below(hand_size)]
+    discarded = if rng.below(4) == 0 { Card.charge } else { played }
+    holders = shuffles.filter(piles => piles.hand.has(played))
+    for at, edit piles in shuffles {
+      piles = holders[at % holders.size]
+      piles.rng = random.new(rng.next())
+      rng.shuffle(edit piles.draw)
+      piles.play(piles.hand.find(played) else panic("it holds the card"), discarded)
+    }
+
+    expect shuffles.all(piles => piles.discards == shuffles[0].discards)
+    expect Set.of(shuffles.flat_map(piles => piles.hand)) == Set.of(shuffles[0].unseen())
+  }
+}
