@@ -17,7 +17,7 @@ SPEC.md is a short brief, so the cards, the prices and the scoring are ours. Two
 
 ## Other rules
 - Both sides start with the same ten cards, and both decks are shuffled and dealt afresh for each bout.
-- The discards are shuffled back in when fewer than two cards are left to draw.
+- The discards are shuffled back in before a draw that would leave fewer than two cards. They include the card just played, which may come straight back.
 - A swapped card goes to its new owner's discards, so it can come up again in the same bout. Two copies of the same shove swap too, and that's logged.
 - Two displays both land. A bout that ends level is a draw, with no bruise and no hearts for a win.
 - When moves of the same price could be learned, those that `cards` lists first are.

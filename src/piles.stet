@@ -99,16 +99,19 @@ pub fn Piles.play(edit self, slot: Slot, discarded: Card) {
 
   claim every kept in 0..hand_size { kept == slot or @hand[kept] == (old @hand)[kept] }
 
-  // The discards are shuffled back in when fewer than two cards are left to draw.
+  // The discards are shuffled back in when drawing would leave fewer than two cards.
   claim @discards == if old @draw.size - 1 < 2 { [] } else { old @discards + [discarded] }
 
-  @hand[slot] = @draw.pop() else panic("the draw pile never runs out")
   @discards.push(discarded)
-  if @draw.size < min_draw_size {
+
+  // This comes before the draw, so that any card that's counted as unseen could be in the hand.
+  if @draw.size <= min_draw_size {
     @draw.extend(@discards)
     @discards.clear()
     @rng.shuffle(edit @draw)
   }
+
+  @hand[slot] = @draw.pop() else panic("the draw pile never runs out")
 }
 
 pub fn Piles.add(edit self, added: Card) {

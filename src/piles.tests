@@ -62,7 +62,7 @@ test "each deal is shuffled afresh" {
 
 test "the discards are shuffled as they go back, so watching them doesn't give the order away" {
   var orders = Set<List<Card>>()
-  for seed in 0..100 {
+  for seed in 0..500 {
     var piles = Piles {
       hand: six[..3],
       draw: six[3..5],
@@ -74,7 +74,7 @@ test "the discards are shuffled as they go back, so watching them doesn't give t
     orders.add(piles.draw)
   }
 
-  expect orders.size == 3 * 2
+  expect orders.size == 4 * 3 * 2
 }
 
 // Follows many shuffles of one deck that an opponent can't tell apart, since the same cards have

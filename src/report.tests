@@ -31,9 +31,11 @@ test "a deck's table has a column for each way in and out" {
 test "the log dates each change" {
   var season = Season(1, 20)
   expect log(season) == ["Neither deck has changed yet."]
-  while season.phase is :fighting { _ = season.play(0) }
+  for slot in [0, 1, 2, 0, 1, 2, 0, 0] { _ = season.play(slot) }
   season.order(:drop(:bruise))
   expect log(season) == [
+    "In bout 1: You swapped a jab for Basalt's jab.",
+    "In bout 1: You swapped a barge for Basalt's hook.",
     "After bout 1: You took a bruise.",
     "Before bout 2: Basalt bought a bellow.",
     "Before bout 2: You dropped a bruise.",

@@ -36,17 +36,17 @@ test "after a reshuffle, the rival can really hold the cards that come back on i
 
 test "a break shows the lessons, the rival's shopping and your offers" {
   var season = Season(1, 20)
-  while season.phase is :fighting { _ = season.play(0) }
+  for slot in [0, 1, 2, 0, 1, 2, 0, 0] { _ = season.play(slot) }
   expect errands(season).join("\n") == """
     You learned from Basalt: jab, hook
-    Basalt learned from you: jab, barge
-    Basalt tried out 7 changes in 20 imagined bouts each, and
-      bought a bellow (2.4 hearts a bout better)
+    Basalt learned from you: jab, hook
+    Basalt tried out 6 changes in 20 imagined bouts each, and
+      bought a bellow (0.7 hearts a bout better)
       saved 1 fern
     """
   expect market(season)[..6].join("\n") == """
-    Basalt's deck: nudge, jab, barge x2, hook, ram, sidestep x2, strut x2, bellow
-    Your deck: nudge, jab, barge x2, hook, ram, sidestep x2, strut x2, bruise
+    Basalt's deck: nudge, jab, barge x3, ram, sidestep x2, strut x2, bellow
+    Your deck: nudge, jab, barge, hook x2, ram, sidestep x2, strut x2, bruise
     You have 5 ferns. Dropping a card costs 2.
       1 fern   jab       shove, force 1: 1 pace, can't be feinted (learned)
       1 fern   hook      shove, force 2: 3 paces (learned)

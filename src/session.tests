@@ -1,8 +1,4 @@
-fn session_in_a_break() -> Session {
-  var session = Session(1, 20)
-  while session.season.phase is :fighting { _ = session.answer("1") }
-  session
-}
+fn session_in_a_break() -> Session { session_after("1,2,3,1,2,3,1,1") }
 
 // All that a player would be shown from here on, over a bout or so.
 fn future(take session: Session) -> List<Text> {
@@ -80,17 +76,17 @@ test "during a break, decks lists each side's cards as they now are" {
   var session = session_in_a_break()
   _ = session.answer("buy hook")
   expect session.answer("decks").join("\n") == """
-    Your 12 cards: nudge, jab, barge x2, hook x2, ram, sidestep x2, strut x2, bruise
-    Basalt's 11 cards: nudge, jab, barge x2, hook, ram, sidestep x2, strut x2, bellow
+    Your 12 cards: nudge, jab, barge, hook x3, ram, sidestep x2, strut x2, bruise
+    Basalt's 11 cards: nudge, jab, barge x3, ram, sidestep x2, strut x2, bellow
     """
 }
 
 test "a bout's last clash is followed by the ring, the verdict, the hearts and the break" {
-  var session = session_after("1,2,3,1,2,3")
-  expect session.answer("1")[..8].join("\n") == """
-    Basalt's hook overpowered your nudge: 3 paces to Basalt.
+  var session = session_after("1,2,3,1,2,3,1")
+  expect session.answer("3")[..8].join("\n") == """
+    Basalt's hook cut short your strut: 3 paces to Basalt.
 
-    You | >< . . . . . . . . . . . . . . | Basalt   you're 7 behind
+    You | >< . . . . . . . . . . . . . . | Basalt   you're 9 behind
     Basalt drove you out of the ring, and won the bout and 6 hearts!
     You limped off with 2 bruises.
     Hearts: you 3, Basalt 9
@@ -120,13 +116,16 @@ test "you're told of every order that the rival places" {
 }
 
 test "log lists the changes so far, with those of an unfinished bout" {
-  var session = session_after("1,2,3,1,2,3,1,drop bruise,next,1,2,3,1,2,3,1")
+  var session = session_after("1,2,3,1,2,3,1,3,drop bruise,next,1,1,1,2,1")
   expect session.answer("log") == [
     "In bout 1: You swapped a jab for Basalt's jab.",
     "After bout 1: You took a bruise.",
     "After bout 1: You took a bruise.",
+    "Before bout 2: Basalt bought a hook.",
+    "Before bout 2: Basalt dropped a hook.",
+    "Before bout 2: Basalt bought a jab.",
     "Before bout 2: You dropped a bruise.",
-    "In bout 2: You swapped a barge for Basalt's hook.",
+    "In bout 2: You swapped a barge for Basalt's barge.",
   ]
 }
 
