@@ -138,6 +138,13 @@ test "the rival pays for what it buys" {
   expect season.errands.trials > 0 and season.stalls.rival.ferns == 5 - spent
 }
 
+test "the rival doesn't buy a card and then pay to drop it" {
+  var season = Season(1, 20)
+  for slot in [0, 1, 2, 0, 1, 2, 0, 2] { _ = season.play(slot) }
+  orders = season.errands.placed.map(trial => trial.order)
+  expect orders.has(:buy(:hook)) and not orders.has(:drop(:hook))
+}
+
 // A plain model of one side's stall, from README.md.
 data Purse { ferns: Int = 0, prices: Map<Card, Int> = Map() }
 
