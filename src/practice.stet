@@ -22,6 +22,8 @@ pub data Trial { order: Order, gain: F64 }
 // What the rival does in a break, and how many orders it tried out.
 pub data Errands { placed: List<Trial> = [], trials: Size = 0 }
 
+fn Errands.has(self, order: Order) -> Bool { @placed.any(trial => trial.order == order) }
+
 pub spec fn Errands.changes(self) -> [Change] { @placed.map(trial => trial.order.change(:rival)) }
 
 pub spec fn Errands.cost(self, stall: Stall) -> Int {
@@ -37,6 +39,9 @@ pub fn plan_errands(
   effort: Effort,
   edit rng: random.Rng,
 ) -> Errands {
+  // No ferns go on two orders that cancel out.
+  claim every card: Card { not (result.has(:buy(card)) and result.has(:drop(card))) }
+
   // These copies are never played from, so any shuffle will do.
   var any_shuffle = random.new(0)
   var decks = Decks(Both { you: theirs, rival: mine }, edit any_shuffle), errands = Errands {}
