@@ -20,7 +20,7 @@ In each clash you both reveal one of three cards. Type `1`, `2`, `3` or the card
 - Shoves of equal force lock horns and swap owners for good, so meet Basalt's best with your worst.
 - Whoever is ahead in paces after eight clashes wins the bout and six hearts, and the loser's deck gains a useless bruise. A lead of seven wins at once, and leaves two bruises.
 - Between bouts you each get five ferns, to spend with `buy CARD` and `drop CARD` before you type `next`. Three cards are on offer to both of you. You each also learn the two dearest moves that the other just played, and may buy those for two ferns less.
-- Basalt counts your cards, and tries out each possible purchase or removal in 600 simulated bouts.
+- Basalt counts your cards, and tries out each possible purchase or removal in 600 simulated bouts. It leaves out any that would undo one of its orders in the same break.
 - Magnolia chooses whoever has more hearts, or else more wins. The season report shows each bout, and how both decks changed.
 
 At any time, type `decks`, `log`, `cards`, `rules`, `help` or `quit`.
@@ -42,7 +42,7 @@ At any time, type `decks`, `log`, `cards`, `rules`, `help` or `quit`.
 - A season ends at its seventh bout. Given each side's totals, Magnolia goes by hearts and then by wins.
 
 **Ferns**
-- Each side starts with none and gets five in each break. In every break, Basalt pays the price of each order that's logged for it. No order is free, and no bruise is on offer.
+- Each side starts with none and gets five in each break. In every break, Basalt pays the price of each order that's logged for it. It never buys and drops the same card in one break. No order is free, and no bruise is on offer.
 - Your order goes through exactly when you have the ferns, and the card is on offer or, for a drop, is in your deck of more than ten. It changes only your deck, and takes just its price, from you. A drop costs two ferns, and a learned move two less than usual, but at least one.
 
 **Commands and the report**

@@ -18,6 +18,13 @@ const max_lessons = 2
 pub type Order = buy(Card) | drop(Card)
 pub type Refusal = not_on_offer | not_in_deck | deck_too_small | too_few_ferns(Int)
 
+pub fn Order.opposite(self) -> Order {
+  match self {
+    :buy(card) => :drop(card)
+    :drop(card) => :buy(card)
+  }
+}
+
 // The log's entry for this order, when this side places it.
 pub spec fn Order.change(self, side: Side) -> Change {
   match self {

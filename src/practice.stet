@@ -46,28 +46,33 @@ pub fn plan_errands(
   var any_shuffle = random.new(0)
   var decks = Decks(Both { you: theirs, rival: mine }, edit any_shuffle), errands = Errands {}
   loop {
+    invariant every card: Card { not (errands.has(:buy(card)) and errands.has(:drop(card))) }
     decreases stall.ferns
 
-    trials = try_orders(stall, decks.cards(:rival), theirs, effort, edit rng)
+    // Each round has its own luck, so an order and its opposite could both look like gains.
+    deck = decks.cards(:rival)
+    orders = stall.possible_orders(deck).filter(order => not errands.has(order.opposite()))
+    trials = try_orders(orders, deck, theirs, effort, edit rng)
     errands.trials += trials.size
     best = best_value(trials, stall) else return errands
     stall.place(edit decks, :rival, best.order) catch _ {
       panic("the rival only tries orders that its stall accepts")
     }
 
+    prove not errands.has(best.order.opposite())
     errands.placed.push(best)
   }
 }
 
-// Tries every order that the stall would accept.
 fn try_orders(
-  stall: Stall,
+  orders: [Order],
   mine: [Card],
   theirs: [Card],
   effort: Effort,
   edit rng: random.Rng,
 ) -> List<Trial> {
-  orders = stall.possible_orders(mine)
+  claim every trial in result { orders.has(trial.order) }
+
   if orders.is_empty() { return [] }
 
   // Every deck is tried on the same seeds, so that less of a difference is luck.
@@ -80,6 +85,8 @@ fn try_orders(
 
 // The trial that gained the most for its price, or none if nothing was worth it.
 fn best_value(trials: [Trial], stall: Stall) -> Trial? {
+  claim if result is some(trial) { trials.has(trial) }
+
   best = try trials.max_by(trial => gain_per_fern(trial, stall))
   if gain_per_fern(best, stall) >= min_gain_per_fern { best } else { none }
 }

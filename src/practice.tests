@@ -1,7 +1,7 @@
 fn choice(stock: [Card], mine: [Card], theirs: [Card]) -> Order? {
   var stall = Stall(), rng = random.new(1)
   stall.restock(stock, [])
-  best_value(try_orders(stall, mine, theirs, 100, edit rng), stall)?.order
+  best_value(try_orders(stall.possible_orders(mine), mine, theirs, 100, edit rng), stall)?.order
 }
 
 test "it buys what beats the deck that it faces" {
@@ -29,7 +29,7 @@ test "it plans each order on the deck and the ferns that the last one left" {
   // A deck of ten can't drop a card until it has bought one, and then the five ferns are gone.
   errands = plan_errands(stall, mine, List.filled(10, Card.strut), 100, edit rng)
   expect errands.placed.map(trial => trial.order) == [:buy(:hook), :drop(:bruise)]
-  expect errands.trials == 3
+  expect errands.trials == 2
 }
 
 test "equal decks come out about even" {

@@ -122,10 +122,10 @@ test "log lists the changes so far, with those of an unfinished bout" {
     "After bout 1: You took a bruise.",
     "After bout 1: You took a bruise.",
     "Before bout 2: Basalt bought a hook.",
-    "Before bout 2: Basalt dropped a hook.",
-    "Before bout 2: Basalt bought a jab.",
+    "Before bout 2: Basalt dropped a jab.",
+    "Before bout 2: Basalt bought a strut.",
     "Before bout 2: You dropped a bruise.",
-    "In bout 2: You swapped a barge for Basalt's barge.",
+    "In bout 2: You swapped a barge for Basalt's hook.",
   ]
 }
 
