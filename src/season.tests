@@ -121,6 +121,21 @@ test "the rival plays and shops the same all season, however your unseen cards l
   }
 }
 
+test "counting doesn't tell the rival that you hold nothing but bruises" {
+  var season = new_season(u64(each(0..20)))
+  while season.phase is not :over {
+    moves = season.decks.cards(:you).filter(card => card != :bruise)
+    if season.phase is :fighting {
+      expect View(season.decks, season.bout, :rival).unseen.any(card => card != :bruise)
+      _ = season.play(season.decks.piles.you.hand.find_where(card => card != :bruise) else 0)
+    } else if moves.size > 1 {
+      season.order(:drop(moves[0])) catch _ { season.start_next_bout() }
+    } else {
+      season.start_next_bout()
+    }
+  }
+}
+
 test "a bout teaches each side moves that the other played in it" {
   var season = new_season(u64(each(0..10)))
   finish_bout(edit season)
