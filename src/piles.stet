@@ -30,6 +30,15 @@ pub spec fn Piles.copies(self, card: Card) -> Int {
 
 pub fn Piles.size(self) -> Int { @hand.size + @draw.size + @discards.size }
 
+// Whether an opponent's count leaves more than one possible hand, which takes two different cards
+// among the unseen ones. Nothing can hide the hand if the whole deck is copies of one card.
+pub spec fn Piles.hides_hand(self) -> Bool {
+  every card: Card {
+    @hand.count_of(card) + @draw.count_of(card) < @hand.size + @draw.size
+      or @copies(card) == @hand.size + @draw.size + @discards.size
+  }
+}
+
 // Shuffles the cards, and deals a hand.
 pub fn Piles.new(take deck: List<Card>, take rng: random.Rng) -> Piles {
   require deck.size >= min_deck_size

@@ -50,6 +50,10 @@ pub type Season {
   claim @outcomes.size <= 7
   claim (@phase is :over) == (@outcomes.size == 7)
   claim (@phase is :fighting) == (@bout.verdict() is none)
+  // Counting cards never gives a hand away.
+  claim if @phase is :fighting {
+    @decks.piles.you.hides_hand() and @decks.piles.rival.hides_hand()
+  }
   // The report's winners are the real ones.
   claim every outcome in @outcomes { outcome.bout.verdict() == outcome.verdict }
   // The log would account for any deck at all, if it or the first cards could be rewritten.
