@@ -29,10 +29,10 @@ At any time, type `decks`, `log`, `cards`, `rules`, `help` or `quit`.
 **The decks**
 - Each deck always holds exactly its first cards, with the purchases, removals, swaps and bruises in the log. The log is only ever added to. No deal or reshuffle loses or duplicates a card.
 - A clash logs a swap if the cards are equal shoves, then the loser's bruises if it ends the bout, then Basalt's orders if a break follows, and nothing else.
-- A hand always has three cards. A bout starts with no discards, and they go back to the draw pile when drawing would leave fewer than two cards there.
+- A hand always has three cards. A bout starts with no discards, and they go back to the draw pile when drawing would leave fewer than two cards there, or the unplayed cards are all the same.
 
 **What Basalt knows**
-- Basalt plays the same card whatever is in your hand, however your draw pile is ordered and whichever card you reveal, as long as you own the same cards and have the same discards. The cards that it can't see always outnumber your hand by two or more.
+- Basalt plays the same card whatever is in your hand, however your draw pile is ordered and whichever card you reveal, as long as you own the same cards and have the same discards. The cards that it can't see always outnumber your hand by two or more, and are never all the same unless your whole deck is.
 - After the same clashes, with the same log and discards, it also shops the same, whatever you still hold and however your draw pile is ordered.
 - Each of those two proofs is about one clash and any shopping after it, in which Basalt has the same hand and the same luck. That its own shuffles are independent of yours is only tested.
 

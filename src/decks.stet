@@ -79,6 +79,7 @@ pub fn Decks.play(edit self, slots: Both<Slot>) -> Both<Card> {
 
   claim @first == old @first
   claim @log == old @log + swaps_in(result)
+  claim @piles.you.hides_hand() and @piles.rival.hides_hand()
 
   played = Both { you: @piles.you.hand[slots.you], rival: @piles.rival.hand[slots.rival] }
   if clash.locks_horns(played.you, played.rival) {

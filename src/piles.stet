@@ -108,19 +108,31 @@ pub fn Piles.play(edit self, slot: Slot, discarded: Card) {
 
   claim every kept in 0..hand_size { kept == slot or @hand[kept] == (old @hand)[kept] }
 
-  // The discards are shuffled back in when drawing would leave fewer than two cards.
-  claim @discards == if old @draw.size - 1 < 2 { [] } else { old @discards + [discarded] }
+  claim @hides_hand()
 
+  // The discards are shuffled back in when drawing would leave fewer than two cards, or when the
+  // cards that haven't been played are all the same.
+  spec unplayed = (old @hand)[..slot] + (old @hand)[slot + 1..] + old @draw
+  spec reshuffles = old @draw.size - 1 < 2 or unplayed.all(card => card == unplayed[0])
+  claim @discards == if reshuffles { [] } else { old @discards + [discarded] }
+
+  _ = @hand.remove(slot)
   @discards.push(discarded)
 
   // This comes before the draw, so that any card that's counted as unseen could be in the hand.
-  if @draw.size <= min_draw_size {
+  if @draw.size <= min_draw_size or are_all_alike(@hand + @draw) {
     @draw.extend(@discards)
     @discards.clear()
     @rng.shuffle(edit @draw)
   }
 
-  @hand[slot] = @draw.pop() else panic("the draw pile never runs out")
+  @hand.insert(slot, @draw.pop() else panic("the draw pile never runs out"))
+}
+
+fn are_all_alike(cards: [Card]) -> Bool {
+  claim result or every card: Card { cards.count_of(card) < cards.size }
+
+  cards.all(card => card == cards[0])
 }
 
 pub fn Piles.add(edit self, added: Card) {

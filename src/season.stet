@@ -166,6 +166,7 @@ fn Season.open_market(edit self) {
 
 // The rival shops first, so you get to answer what it buys.
 fn Season.run_rivals_errands(edit self) {
+  require @phase is :shopping
   claim rivals_plan(old self) returns _ and identical(rivals_plan(old self), (@errands, @rival_rng))
   claim @decks.first == old @decks.first
   claim @decks.log == old @decks.log + @errands.changes()

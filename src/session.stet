@@ -101,6 +101,8 @@ fn Session.prompt(self) -> List<Text> {
 fn Session.bout_opening(self) -> List<Text> { ["", screens.bout_heading(@season), ""] + @prompt() }
 
 fn Session.play(edit self, slot: Slot) -> List<Text> {
+  require @season.phase is :fighting
+
   var lines = narration.tell_clash(@season.play(slot))
   if @season.bout.verdict() is some(verdict) {
     lines += ["", screens.ring(@season.bout.lead(:you))] + narration.tell_verdict(verdict)
@@ -113,6 +115,8 @@ fn Session.play(edit self, slot: Slot) -> List<Text> {
 }
 
 fn Session.order(edit self, order: Order) -> List<Text> {
+  require @season.phase is :shopping
+
   @season.order(order) catch refusal { return [explain(refusal)] }
   ["You {screens.order_done(order)}.", ""] + @prompt()
 }
