@@ -1,7 +1,48 @@
-test "the rules say that a steady shove lands on a feint" {
-  expect rules().contains("A shove that can't be feinted lands on a feint too.")
+import ./clash
+import ./market { Stall }
+
+// Whether the rules have these words, wherever their lines break.
+fn says(words: Str) -> Bool { rules().words().list().join(" ").contains(words) }
+
+test "a card lands exactly when a sentence of the rules says so" {
+  mine = each(Card.all)
+  theirs = each(Card.all)
+  readings: List<(Str, Bool)> = [
+    (
+      "A shove lands on a display, a bruise or a weaker shove.",
+      mine.kind is :shove
+        and (theirs.kind is :display | :bruise
+          or (theirs.kind is :shove and theirs.force < mine.force)),
+    ),
+    (
+      "A shove that can't be feinted lands on a feint too.",
+      mine.is_steady and theirs.kind is :feint,
+    ),
+    (
+      "A feint lands on a shove, unless that can't be feinted.",
+      mine.kind is :feint and theirs.kind is :shove and not theirs.is_steady,
+    ),
+    (
+      "A display lands on anything but a shove.",
+      mine.kind is :display and theirs.kind is not :shove,
+    ),
+  ]
+
+  expect clash.lands(mine, theirs)
+    == readings.any(((sentence, applies)) => applies and says(sentence))
 }
 
-test "the rules don't promise a free lesson" {
-  expect rules().contains("2 ferns less, but at least 1")
+test "a learned move costs what the rules say" {
+  card = each(Card.all)
+  if card == :bruise { return }
+
+  var stall = Stall()
+  stall.restock([], [card])
+  promised = if says("2 ferns less, but at least 1") {
+    max(card.price - 2, 1)
+  } else {
+    card.price - 2
+  }
+
+  expect stall.price(:buy(card)) == promised
 }
