@@ -16,10 +16,10 @@ In each clash you both reveal one of three cards. Type `1`, `2`, `3` or the card
       3  ram       shove, force 3: 2 paces
     Play 1, 2 or 3.
 
-- Shoves beat displays and weaker shoves, displays beat feints, and feints beat most shoves. A card that lands wins paces of ground, hearts or both.
+- Shoves beat displays and weaker shoves, displays beat feints, and feints beat shoves, except that a jab or a trample beats a feint. A card that lands wins paces of ground, hearts or both.
 - Shoves of equal force lock horns and swap owners for good, so meet Basalt's best with your worst.
 - Whoever is ahead in paces after eight clashes wins the bout and six hearts, and the loser's deck gains a useless bruise. A lead of seven wins at once, and leaves two bruises.
-- Between bouts you each get five ferns, to spend with `buy CARD` and `drop CARD` before you type `next`. Three cards are on offer to both of you. You each also learn the two dearest moves that the other just played, and may buy those for two ferns less.
+- Between bouts you each get five ferns, to spend with `buy CARD` and `drop CARD` before you type `next`. Three cards are on offer to both of you. You each also learn the two dearest moves that the other just played, and may buy those for two ferns less, but at least one.
 - Basalt counts your cards, and tries out each possible purchase or removal in 600 simulated bouts. It leaves out any that would undo one of its orders in the same break.
 - Magnolia chooses whoever has more hearts, or else more wins. The season report shows each bout, and how both decks changed.
 

@@ -34,14 +34,15 @@ pub fn rules() -> Text {
   """
     In each clash you both reveal a card, and one that lands wins what it says.
       A shove lands on a display, a bruise or a weaker shove.
+      A shove that can't be feinted lands on a feint too.
       A feint lands on a shove, unless that can't be feinted.
       A display lands on anything but a shove.
       Shoves of equal force lock horns: neither lands, and they swap owners for good.
     Whoever is ahead in paces after {max_clashes} clashes wins the bout and {hearts_for_a_win} hearts, and the
     loser's deck gains a useless bruise. A lead of {ring_radius} wins at once, and leaves two.
-    After a bout you each get {income} ferns, and keep any that you don't spend. You learn
-    the two dearest moves that the other played, and may buy them for {lesson_discount} ferns less.
-    Dropping a card costs {drop_price} ferns, and a deck keeps at least {smallest_deck} cards.
+    Between bouts you each get {income} ferns, and keep any that you don't spend. You learn
+    the two dearest moves that the other played, and may buy them for {lesson_discount} ferns less,
+    but at least 1. Dropping a card costs {drop_price} ferns, and a deck keeps at least {smallest_deck} cards.
     After {bouts_in_a_season} bouts {mate} chooses whoever has more hearts, or else more wins.
     {rival} counts your cards, but can't see your hand or your draw pile's order.
     """

@@ -38,11 +38,6 @@ test "a learned move costs what the rules say" {
 
   var stall = Stall()
   stall.restock([], [card])
-  promised = if says("2 ferns less, but at least 1") {
-    max(card.price - 2, 1)
-  } else {
-    card.price - 2
-  }
-
-  expect stall.price(:buy(card)) == promised
+  expect says("for 2 ferns less, but at least 1.")
+  expect stall.price(:buy(card)) == max(card.price - 2, 1)
 }
