@@ -46,7 +46,7 @@ At any time, type `decks`, `log`, `cards`, `rules`, `help` or `quit`.
 - Your order goes through exactly when you have the ferns, and the card is on offer or, for a drop, is in your deck of more than ten. It changes only your deck, and takes just its price, from you. A drop costs two ferns, and a learned move two less than usual, but at least one.
 
 **Commands and the report**
-- Once a line has been read as a command, it plays your card once, places your order, starts the next bout or leaves the season as it was. So a refused command costs nothing.
+- Once a line has been read as a command, it plays your card once, places your order, starts the next bout or leaves the season as it was. So a refused command costs nothing. No order is placed for you unless you typed it, and only `quit` ends a season early.
 - The game never hangs while answering a line, and never crashes there, unless memory runs out or one of the checks at run time below fails.
 - The figures worked out for each card in the report each count their own kind of change in the log, and lead from its first count to its count in the real deck.
 

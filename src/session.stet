@@ -38,6 +38,10 @@ pub fn Session.answer(edit self, line: Str) -> List<Text> {
     none => identical(self, old self)
   }
 
+  // Nothing is bought or dropped in your name unless you typed it, and you only quit by saying so.
+  claim before Season.order(_, order) { commands.parse(line) == :order(order) }
+  claim @has_quit == (commands.parse(line) == :quit)
+
   command =
     commands.parse(line) else return ["That's no command or card. Type help for the commands."]
   is_fighting = @season.phase is :fighting
