@@ -3,7 +3,7 @@
 ## Open questions
 SPEC.md is a short brief, so the cards, the prices and the scoring are ours. Two of its phrases can be read in more than one way.
 
-- **How does a bout "teach your rival some of your moves"?** Cards may only enter a deck in four ways, and not every bout has a swap. So a lesson is an offer: after each bout, each side may buy the other's best moves from that bout at a discount.
+- **How does a bout "teach your rival some of your moves"?** Cards may only enter a deck in four ways, and not every bout has a swap. So a lesson is an offer: after each bout, each side may buy the other's best moves from that bout at a discount. Basalt may turn the offer down, and a bout in which you play only bruises teaches it nothing.
 - **May the computer work out your hand by counting?** It could, if your draw pile ran out or all your unseen cards were the same. We take "never knows" strictly, and shuffle the discards back in before either happens. That can't help if your whole deck is copies of one card, such as ten bruises, which we allow. Refusing the drops that lead there would cover most such decks, but a swap can make one too.
 
 ## Rules that must always hold

@@ -38,7 +38,7 @@ At any time, type `decks`, `log`, `cards`, `rules`, `help` or `quit`.
 
 **Bouts**
 - A bout ends after eight clashes or at a lead of seven, and no sooner. The side that's ahead wins it and six hearts, and it's a draw only if the paces are level. The loser takes one bruise, or two for a rout.
-- A bout's paces and hearts come from the cards that were played, by the same rule for both sides. A bruise wins nothing.
+- A bout's paces and hearts come from the cards that were played, by the same rule for both sides. A card wins something exactly when it lands, and a bruise wins nothing.
 - A season ends at its seventh bout. Given each side's totals, Magnolia goes by hearts and then by wins.
 
 **Ferns**
@@ -52,7 +52,7 @@ At any time, type `decks`, `log`, `cards`, `rules`, `help` or `quit`.
 
 ## What's only tested
 - Which card beats which and by how much, and that shuffles mix the cards.
-- Which moves are learned and which cards each side is offered. A plain model checks those in every break of generated seasons.
+- Which moves are learned and which cards each side is offered. It's proved that three cards are drawn, and that a lesson is found if the other side played any move. A plain model checks what reaches each stall, in every break of generated seasons.
 - That Basalt plays and shops the same for a whole season while your unseen cards are rearranged, and how well it does either.
 - Adding up the season's hearts and wins.
 - Reading a line as a command, and the printed text. That includes the report's tables and endings, the log's dates and `decks`. No test reads the wording of `help`, `rules` or `cards`.

@@ -23,6 +23,9 @@ pub fn winnings(mine: Card, theirs: Card) -> Winnings {
   // A bruise is useless, and nobody gains while horns are locked.
   claim if mine == :bruise or locks_horns(mine, theirs) { result == Winnings {} }
 
+  // A card wins something exactly when it lands.
+  claim (result.paces > 0 or result.hearts > 0) == lands(mine, theirs)
+
   if not lands(mine, theirs) { return Winnings {} }
 
   // A feint turns the shove's own force against it.

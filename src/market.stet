@@ -45,7 +45,7 @@ pub fn Stall.new() -> Stall { Stall {} }
 
 // Draws the cards that both sides are offered after a bout.
 pub fn draw_stock(edit rng: random.Rng) -> List<Card> {
-  claim not result.has(:bruise)
+  claim result.size == 3 and not result.has(:bruise)
 
   rng.sample(Card.all.filter(card => card != :bruise), stock_size)
 }
@@ -56,6 +56,9 @@ pub fn lessons_from(bout: Bout, pupil: Side) -> List<Card> {
   claim every card in result {
     card != :bruise and bout.clashes.any(played => played.of(pupil.other()) == card)
   }
+
+  // Every bout teaches something, unless the other side played nothing but bruises.
+  claim if bout.clashes.any(played => played.of(pupil.other()) != :bruise) { not result.is_empty() }
 
   var shown = Card.all.filter(card => {
     card != :bruise and bout.clashes.any(played => played.of(pupil.other()) == card)
