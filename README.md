@@ -51,11 +51,11 @@ At any time, type `decks`, `log`, `cards`, `rules`, `help` or `quit`.
 - The figures worked out for each card in the report each count their own kind of change in the log, and lead from its first count to its count in the real deck.
 
 ## What's only tested
-- Which card beats which and by how much, and that shuffles mix the cards.
+- Which card beats which and by how much, that shuffles mix the cards, and that each card that's counted as unseen could be in the hand.
 - Which moves are learned and which cards each side is offered. It's proved that three cards are drawn, and that a lesson is found if the other side played any move. A plain model checks what reaches each stall, in every break of generated seasons.
 - That Basalt plays and shops the same for a whole season while your unseen cards are rearranged, and how well it does either.
 - Adding up the season's hearts and wins.
-- Reading a line as a command, and the printed text. That includes the report's tables and endings, the log's dates and `decks`. No test reads the wording of `help`, `rules` or `cards`.
+- Reading a line as a command, and the printed text. That includes the report's tables and endings, the log's dates, `decks`, `cards`, and what `rules` says about clashes and lesson prices. No test reads the rest of `rules`, or the wording of `help`.
 - That a season can always be finished, which is tested with generated input.
 
 ## What's checked at run time

@@ -41,3 +41,23 @@ test "a learned move costs what the rules say" {
   expect says("for 2 ferns less, but at least 1.")
   expect stall.price(:buy(card)) == max(card.price - 2, 1)
 }
+
+test "the list of cards gives each one's price and what it wins" {
+  expect card_list().map(line => "{line.trim()}").join("\n") == """
+    1 fern   nudge     shove, force 1: 1 pace
+    3 ferns  jab       shove, force 1: 1 pace, can't be feinted
+    2 ferns  barge     shove, force 2: 2 paces
+    3 ferns  hook      shove, force 2: 3 paces
+    5 ferns  trample   shove, force 2: 2 paces, can't be feinted
+    3 ferns  ram       shove, force 3: 2 paces
+    5 ferns  toss      shove, force 3: 3 paces, 2 hearts
+    5 ferns  charge    shove, force 4: 4 paces
+    2 ferns  sidestep  feint: the shove's force in paces
+    4 ferns  trip      feint: the shove's force + 1 in paces
+    4 ferns  twirl     feint: the shove's force in paces, 1 heart
+    2 ferns  strut     display: 3 hearts
+    4 ferns  bellow    display: 2 paces, 3 hearts
+    5 ferns  flare     display: 6 hearts
+    bruise    does nothing
+    """
+}

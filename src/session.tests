@@ -52,6 +52,13 @@ test "looking things up changes nothing" {
   expect future(session) == before
 }
 
+test "help, rules and cards each print their own page" {
+  var session = Session(1, 1)
+  expect session.answer(each("help", "?")) == [help.commands]
+  expect session.answer("rules") == [help.rules()]
+  expect session.answer("cards") == help.card_list()
+}
+
 // Types each of these lines, which are separated by commas.
 fn session_after(lines: Str) -> Session {
   var session = Session(1, 20)
@@ -70,6 +77,11 @@ test "during a bout, decks lists each side's cards and discards, and neither han
     Basalt's 10 cards: nudge, jab, barge x2, hook, ram, sidestep x2, strut x2
       discarded: ram, strut
     """
+}
+
+test "the rival's list loses the cards that it has played, and not those that you have" {
+  var session = session_after("barge,ram")  // It answers with a ram and a strut.
+  expect session.answer("")[2] == "Basalt may hold: nudge, jab, barge x2, hook, sidestep x2, strut"
 }
 
 test "during a break, decks lists each side's cards as they now are" {
