@@ -32,7 +32,7 @@ At any time, type `decks`, `log`, `cards`, `rules`, `help` or `quit`.
 - A hand always has three cards. A bout starts with no discards, and they go back to the draw pile when drawing would leave fewer than two cards there, or the unplayed cards are all the same.
 
 **What Basalt knows**
-- Basalt plays the same card whatever is in your hand, however your draw pile is ordered and whichever card you reveal, as long as you own the same cards and have the same discards. The cards that it can't see always outnumber your hand by two or more, and are never all the same unless your whole deck is.
+- Basalt plays the same card whatever is in your hand, however your draw pile is ordered and whichever card you reveal, as long as you own the same cards and have the same discards. The cards that it can't see always outnumber your hand by two or more, and are never all the same unless your whole deck is. It counts your deck and your discards, and has no memory of what came before a reshuffle.
 - After the same clashes, with the same log and discards, it also shops the same, whatever you still hold and however your draw pile is ordered.
 - Each of those two proofs is about one clash and any shopping after it, in which Basalt has the same hand and the same luck. That its own shuffles are independent of yours is only tested.
 
@@ -46,7 +46,7 @@ At any time, type `decks`, `log`, `cards`, `rules`, `help` or `quit`.
 - Your order goes through exactly when you have the ferns, and the card is on offer or, for a drop, is in your deck of more than ten. It changes only your deck, and takes just its price, from you. A drop costs two ferns, and a learned move two less than usual, but at least one.
 
 **Commands and the report**
-- Once a line has been read as a command, it plays your card once, places your order, starts the next bout or leaves the season as it was. So a refused command costs nothing. No order is placed for you unless you typed it, and only `quit` ends a season early.
+- Once a line has been read as a command, it plays your card once, places your order, starts the next bout or leaves the season as it was. So a refused command costs nothing. No order is placed for you unless you typed it, and no line but `quit` ends a season early.
 - The game never hangs while answering a line, and never crashes there, unless memory runs out or one of the checks at run time below fails.
 - The figures worked out for each card in the report each count their own kind of change in the log, and lead from its first count to its count in the real deck.
 
