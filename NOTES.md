@@ -1,29 +1,37 @@
 # Notes
 
 ## Open questions
-SPEC.md is a short brief, so the cards, the prices and the scoring are ours. Two of its phrases can be read in more than one way.
-
-- **How does a bout "teach your rival some of your moves"?** Cards may only enter a deck in four ways, and not every bout has a swap. So a lesson is an offer: after each bout, each side may buy the other's best moves from that bout at a discount. Basalt may turn the offer down, and a bout in which you play only bruises teaches it nothing.
-- **May the computer work out your hand by counting?** It could, if your draw pile ran out or all your unseen cards were the same. We take "never knows" strictly, and shuffle the discards back in before either happens. That can't help if your whole deck is copies of one card, such as ten bruises, which we allow. Refusing the drops that lead there would cover most such decks, but a swap can make one too.
+None.
 
 ## Rules that must always hold
 1. A card enters or leaves my deck only through a purchase, a removal, a swap or a bruise, and each of those is in the log.
 2. Shuffling never loses or duplicates one of my cards.
-3. The computer may count my cards, but it never knows my hand, my draw order or the move that I'm about to reveal, unless all my cards are the same.
+3. The computer may count my cards, but it never knows my hand, my draw order or the move that I'm about to reveal, unless all my cards are the same. That holds when we spar, too.
 4. Equal shoves always lock horns and swap owners, and nothing else does. A clash treats both of us alike.
 5. Only a defeat bruises me, and a bruise never wins me anything.
 6. Nobody spends ferns that they don't have, and a refused command costs me nothing.
 7. I always have a full hand to play from, and the season ends with a report that matches both decks.
+8. Practice (`odds`, `try` and `spar`) never changes the season. With it or without it, the same real moves give the same deals, offers, choices by Basalt, log and report.
+9. Practice never gives away Basalt's real hand, or either real draw order.
 
 ## Other rules
 - Both sides start with the same ten cards, and both decks are shuffled and dealt afresh for each bout.
 - The discards are shuffled back in before a draw that would leave fewer than two cards, or when the rest of the hand and the draw pile are all the same card. They include the card just played, which may come straight back.
 - A swapped card goes to its new owner's discards, so it can come up again in the same bout. Two copies of the same shove swap too, and that's logged.
 - Two displays both land. A bout that ends level is a draw, with no bruise and no hearts for a win.
+- A lesson is only an offer. Basalt may turn it down, and a bout in which you play only bruises teaches it nothing.
 - When moves of the same price could be learned, those that `cards` lists first are.
 - Each offer can be bought once by each side, and lasts for one break. A learned move costs at least one fern. Bruises can't be bought or learned.
 - Dropping any card costs two ferns, and is refused if the deck would have fewer than ten cards. Unspent ferns are kept.
+- A deck may be all copies of one card, such as ten bruises, though counting then gives its hand away.
 - Basalt shops first, and you see what it did. There's no shopping after the last bout.
 - If hearts and wins are both level, Magnolia chooses neither.
 - The end of the input is the same as `quit`: the report so far is printed, nobody is chosen, and the exit code is 0. Nothing is saved.
-- Commands ignore case and extra spaces. The same seed and the same commands give the same season.
+- Commands ignore case and extra spaces. The same seed and the same lines give the same output, practice included.
+- The figures of `odds` and `try` have a sign and one decimal. Halves round away from zero, and what rounds to zero is `+0.0`.
+- `try` puts the highest printed figure first. Ties go to purchases before drops, and then by the order of `cards`.
+- Until you really place an order or type `next`, plans that lead to the same deck get the same figure, however often you ask or spar.
+- A plan's orders are checked in turn, as if you were placing them. The first that would be refused gives its usual refusal, and nothing is tried. A plan that can't be read is no command, even in a bout or a spar. A plan is printed in the order typed, in lower case.
+- Between bouts, `odds` answers as `1` does. In a real bout, `try` and `spar` answer as `next` does. Outside a spar, `stop` is refused.
+- Each spar is shuffled afresh, and its hearts start at 0. Its swaps last until it ends. In it, `odds` and `decks` show the copies, `log` and `quit` are about the real season, and `buy`, `drop`, `next`, `try` and `spar` are refused.
+- A spar's last clash is followed by the ring, its score and the break, and `stop` by just the score and the break. The score includes the six hearts for a win, unless you stopped.
