@@ -25,6 +25,13 @@ In each clash you both reveal one of three cards. Type `1`, `2`, `3` or the card
 
 At any time, type `decks`, `log`, `cards`, `rules`, `help` or `quit`.
 
+## Practicing
+Practice is free, and never changes the season.
+
+**`odds`**, during a bout, sets each card in your hand against each card that Basalt may hold, counting every copy equally. The paces and hearts are what your card would win less what Basalt's would, on average, without the hearts for winning the bout.
+
+      1  hook: lands on 4 of 10, locks with 3, +0.6 paces, +0.0 hearts
+
 ## What's proved
 **The decks**
 - Each deck always holds exactly its first cards, with the purchases, removals, swaps and bruises in the log. The log is only ever added to. No deal or reshuffle loses or duplicates a card.

@@ -8,6 +8,7 @@ pub type Command =
   | play_card(Card)
   | order(Order)
   | next
+  | odds
   | look
   | decks
   | log
@@ -22,6 +23,7 @@ pub fn parse(line: Str) -> Command? {
   match lower.words().list() {
     [] => :look
     ["next"] => :next
+    ["odds"] => :odds
     ["decks" | "deck"] => :decks
     ["log"] => :log
     ["cards"] => :cards

@@ -22,6 +22,7 @@ pub const commands = """
   buy CARD          between bouts, add a card to your deck
   drop CARD         between bouts, remove one
   next              start the next bout
+  odds              in a bout, set each of your cards against those that {rival} may hold
   decks             count both decks and their discards
   log               list every change to the decks
   cards             list every card and its price

@@ -1,8 +1,10 @@
 // The lines that show the player where things stand, and ask for a decision.
 import ./bout { max_clashes, ring_radius }
 import ./cards { Card, listing }
+import ./figures
 import ./market { Order }
 import ./narration { rival }
+import ./odds { Odds }
 import ./season { Season, bouts_in_a_season }
 import ./sides { Side }
 import ./view { View }
@@ -43,6 +45,21 @@ pub fn clash(season: Season) -> List<Text> {
 
   for slot, card in view.hand { lines.push("  {slot + 1}  {card_line(card)}") }
   lines + ["Play 1, 2 or 3."]
+}
+
+pub fn hand_odds(view: View) -> List<Text> {
+  count = view.unseen.size
+  var lines = List<Text>()
+  for slot, card in view.hand {
+    Odds { landings, locks, paces, hearts } = Odds(card, view.unseen)
+    lines.push(
+      "  {slot + 1}  {card.name}: lands on {landings} of {count}, locks with {locks}, "
+        + "{figures.average(F64(paces), count).signed()} paces, "
+        + "{figures.average(F64(hearts), count).signed()} hearts"
+    )
+  }
+
+  lines
 }
 
 pub fn market(season: Season) -> List<Text> {

@@ -9,6 +9,7 @@ import ./practice { Effort }
 import ./report
 import ./screens
 import ./season { Season }
+import ./view { View }
 
 pub type Session { season: Season, seed: u64, has_quit: Bool = false }
 
@@ -46,7 +47,7 @@ pub fn Session.answer(edit self, line: Str) -> List<Text> {
     commands.parse(line) else return ["That's no command or card. Type help for the commands."]
   is_fighting = @season.phase is :fighting
   match command {
-    :play_slot(_) | :play_card(_) if not is_fighting => [
+    :play_slot(_) | :play_card(_) | :odds if not is_fighting => [
       "The bout is over. Type buy CARD, drop CARD or next.",
     ]
     :order(_) | :next if is_fighting => ["Finish the bout first. Play 1, 2 or 3."]
@@ -61,6 +62,7 @@ pub fn Session.answer(edit self, line: Str) -> List<Text> {
       @season.start_next_bout()
       @bout_opening()
     }
+    :odds => screens.hand_odds(View(@season.decks, @season.bout, :you))
     :look => @prompt()
     :decks => screens.decks(@season)
     :log => report.log(@season)

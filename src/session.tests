@@ -177,3 +177,31 @@ test "whatever is typed along the way, the season can be finished" (
 
   expect session.is_over()
 }
+
+// Season 4 as the built game plays it, after this many clashes. The first break comes after eight.
+fn season_four(clashes: Int) -> Session {
+  var session = Session(4, practice.full_effort)
+  for _ in 0..clashes { _ = session.answer("1") }
+  session
+}
+
+test "odds sets each card in your hand against those that the rival may hold" {
+  var session = season_four(clashes: 0)
+  expect session.answer("odds") == [
+    "  1  hook: lands on 4 of 10, locks with 3, +0.6 paces, +0.0 hearts",
+    "  2  jab: lands on 4 of 10, locks with 2, -0.5 paces, +0.0 hearts",
+    "  3  ram: lands on 7 of 10, locks with 1, +0.8 paces, +0.0 hearts",
+  ]
+
+  session = season_four(clashes: 2)
+  expect session.answer("odds") == [
+    "  1  strut: lands on 4 of 8, locks with 0, -0.8 paces, +0.8 hearts",
+    "  2  jab: lands on 4 of 8, locks with 2, +0.0 paces, +0.0 hearts",
+    "  3  ram: lands on 6 of 8, locks with 0, +0.8 paces, +0.0 hearts",
+  ]
+}
+
+test "between bouts, odds is refused as a move is" {
+  var session = session_in_a_break()
+  expect_refusal(edit session, "odds", "The bout is over. Type buy CARD, drop CARD or next.")
+}
