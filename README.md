@@ -32,6 +32,11 @@ Practice is free, and never changes the season.
 
       1  hook: lands on 4 of 10, locks with 3, +0.6 paces, +0.0 hearts
 
+**`try`**, between bouts, tries each order that you could place now, in 600 imagined bouts against Basalt's present deck, and lists the best first. It scores them as Basalt does its own, so a bruise counts as a heart and a half, and a swap as half a heart for each fern of difference in price.
+
+    Hearts a bout better than your deck as it is:
+      +1.7  buy trip (4 ferns)
+
 ## What's proved
 **The decks**
 - Each deck always holds exactly its first cards, with the purchases, removals, swaps and bruises in the log. The log is only ever added to. No deal or reshuffle loses or duplicates a card.

@@ -9,6 +9,7 @@ pub type Command =
   | order(Order)
   | next
   | odds
+  | try_each
   | look
   | decks
   | log
@@ -24,6 +25,7 @@ pub fn parse(line: Str) -> Command? {
     [] => :look
     ["next"] => :next
     ["odds"] => :odds
+    ["try"] => :try_each
     ["decks" | "deck"] => :decks
     ["log"] => :log
     ["cards"] => :cards

@@ -62,6 +62,9 @@ pub fn Decks.cards(self, side: Side) -> List<Card> {
   @piles.of(side).cards()
 }
 
+// Both decks' cards, which tell nothing of the hands, the draw orders or the shuffles to come.
+pub fn Decks.lists(self) -> Both<List<Card>> { Both { you: @cards(:you), rival: @cards(:rival) } }
+
 pub fn Decks.redeal(edit self) {
   claim @first == old @first and @log == old @log
   claim every side: Side { @piles.of(side).discards.is_empty() }

@@ -3,6 +3,7 @@ import ./bout { hearts_for_a_win, max_clashes, ring_radius }
 import ./cards { Card }
 import ./market { drop_price, income, lesson_discount, smallest_deck }
 import ./narration { mate, rival }
+import ./practice { full_effort }
 import ./screens
 import ./season { bouts_in_a_season }
 
@@ -23,6 +24,7 @@ pub const commands = """
   drop CARD         between bouts, remove one
   next              start the next bout
   odds              in a bout, set each of your cards against those that {rival} may hold
+  try               between bouts, try each order that you could place, in {full_effort} imagined bouts
   decks             count both decks and their discards
   log               list every change to the decks
   cards             list every card and its price

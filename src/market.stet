@@ -3,8 +3,8 @@ import random
 import ./bout { Bout }
 import ./cards { Card }
 import ./decks { Change, Decks }
-import ./piles { Piles }
-import ./sides { Side }
+import ./piles { Piles, min_deck_size }
+import ./sides { Both, Side }
 
 pub const income = 5
 pub const drop_price = 2
@@ -146,4 +146,16 @@ pub fn Stall.place(edit self, edit decks: Decks, side: Side, order: Order) {
     }
     :drop(card) => decks.remove(side, card)
   }
+}
+
+// The deck that placing these orders in turn would leave. It fails with the first Refusal.
+pub fn Stall.deck_after(self, deck: [Card], plan: [Order]) -> List<Card> {
+  require deck.size >= min_deck_size
+
+  // The orders are really placed, but on copies. Those are never played from, so any shuffle will
+  // do.
+  var stall = copy self, any_shuffle = random.new(0)
+  var decks = Decks(Both { you: deck, rival: deck }, edit any_shuffle)
+  for order in plan { stall.place(edit decks, :you, order) }
+  decks.cards(:you)
 }

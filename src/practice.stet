@@ -103,14 +103,19 @@ fn deck_after(deck: [Card], order: Order) -> List<Card> {
   changed
 }
 
-fn average_margin(mine: [Card], theirs: [Card], effort: Effort, seed: u64) -> F64 {
+pub fn average_margin(mine: [Card], theirs: [Card], effort: Effort, seed: u64) -> F64 {
+  total_margin(mine, theirs, effort, seed) / F64(effort)
+}
+
+// How much better it went for `mine`, added up over the simulated bouts.
+pub fn total_margin(mine: [Card], theirs: [Card], effort: Effort, seed: u64) -> F64 {
   var total = 0.0
   for index in 0..effort {
     var rng = random.stream(seed, index)
     total += simulated_margin(mine, theirs, edit rng)
   }
 
-  total / F64(effort)
+  total
 }
 
 // Plays both sides of a bout, by the real rules, and returns how much better it went for `mine`.

@@ -7,6 +7,7 @@ import ./narration { rival }
 import ./odds { Odds }
 import ./season { Season, bouts_in_a_season }
 import ./sides { Side }
+import ./tryouts { Tryout }
 import ./view { View }
 
 pub fn bout_heading(season: Season) -> Text {
@@ -84,6 +85,25 @@ pub fn order_done(order: Order) -> Text {
   match order {
     :buy(card) => "bought a {card.name}"
     :drop(card) => "dropped a {card.name}"
+  }
+}
+
+pub fn tryout_results(results: [Tryout]) -> List<Text> {
+  if results.is_empty() { return ["There's nothing to try."] }
+
+  var lines: List<Text> = ["Hearts a bout better than your deck as it is:"]
+  for tryout in results {
+    orders = tryout.plan.map(order_typed).join(", ")
+    lines.push("  {tryout.gain.signed()}  {orders} ({ferns(tryout.price)})")
+  }
+
+  lines
+}
+
+fn order_typed(order: Order) -> Text {
+  match order {
+    :buy(card) => "buy {card.name}"
+    :drop(card) => "drop {card.name}"
   }
 }
 

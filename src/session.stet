@@ -1,4 +1,5 @@
 // Answers each line that the player types, with the lines to print.
+import random
 import ./cards { Card, listing }
 import ./commands { Command }
 import ./help
@@ -9,12 +10,21 @@ import ./practice { Effort }
 import ./report
 import ./screens
 import ./season { Season }
+import ./tryouts
 import ./view { View }
 
-pub type Session { season: Season, seed: u64, has_quit: Bool = false }
+pub type Session {
+  season: Season,
+  seed: u64,
+  has_quit: Bool = false,
+  // Every deck is tried with the same luck, so asking again gives the same figure.
+  tryout_seed: u64,
+}
 
 pub fn Session.new(seed: u64, effort: Effort) -> Session {
-  Session { season: Season(seed, effort), seed }
+  // The season has the seed's first three streams. Sharing one would replay its luck in practice.
+  var practice_rng = random.stream(seed, 3)
+  Session { season: Season(seed, effort), seed, tryout_seed: practice_rng.next() }
 }
 
 pub fn Session.is_over(self) -> Bool { @has_quit or @season.phase is :over }
@@ -50,7 +60,7 @@ pub fn Session.answer(edit self, line: Str) -> List<Text> {
     :play_slot(_) | :play_card(_) | :odds if not is_fighting => [
       "The bout is over. Type buy CARD, drop CARD or next.",
     ]
-    :order(_) | :next if is_fighting => ["Finish the bout first. Play 1, 2 or 3."]
+    :order(_) | :next | :try_each if is_fighting => ["Finish the bout first. Play 1, 2 or 3."]
     :play_slot(slot) => @play(slot)
     :play_card(card) => {
       slot =
@@ -63,6 +73,7 @@ pub fn Session.answer(edit self, line: Str) -> List<Text> {
       @bout_opening()
     }
     :odds => screens.hand_odds(View(@season.decks, @season.bout, :you))
+    :try_each => @try_each()
     :look => @prompt()
     :decks => screens.decks(@season)
     :log => report.log(@season)
@@ -125,6 +136,12 @@ fn Session.order(edit self, order: Order) -> List<Text> {
 
   @season.order(order) catch refusal { return [explain(refusal)] }
   ["You {screens.order_done(order)}.", ""] + @prompt()
+}
+
+fn Session.try_each(self) -> List<Text> {
+  screens.tryout_results(
+    tryouts.of_each_order(@season.stalls.you, @season.decks.lists(), @season.effort, @tryout_seed)
+  )
 }
 
 fn explain(refusal: Refusal) -> Text {

@@ -29,7 +29,7 @@ test "a refusal during a bout changes nothing" {
   expect_refusal(edit session, "4", "That's no command or card. Type help for the commands.")
   expect_refusal(
     edit session,
-    each("next", "buy hook", "drop nudge"),
+    each("next", "buy hook", "drop nudge", "try"),
     "Finish the bout first. Play 1, 2 or 3.",
   )
 }
@@ -204,4 +204,32 @@ test "odds sets each card in your hand against those that the rival may hold" {
 test "between bouts, odds is refused as a move is" {
   var session = session_in_a_break()
   expect_refusal(edit session, "odds", "The bout is over. Type buy CARD, drop CARD or next.")
+}
+
+const tryout_heading = "Hearts a bout better than your deck as it is:"
+
+// Splits a line such as "  +1.7  buy trip (4 ferns)" into its figure and the rest.
+fn read_tryout(line: Str) -> (F64, Text) {
+  ["", figure, orders] = line.split_text("  ").list() else panic("a result has two columns")
+  (figure.to_float() else panic("the first is a number"), orders)
+}
+
+test "try lists each order that you could place, with the best first" {
+  var session = season_four(clashes: 8)
+  lines = session.answer("try")
+  expect lines[0] == tryout_heading and session.answer("try") == lines
+
+  results = lines[1..].map(line => read_tryout(line))
+  gains = Map.of(results, ((gain, order)) => (order, gain))
+  purchases: List<Text> = [
+    "buy nudge (1 fern)", "buy hook (1 fern)", "buy ram (1 fern)", "buy toss (5 ferns)",
+    "buy trip (4 ferns)",
+  ]
+  drops =
+    "nudge jab barge hook ram sidestep strut bruise".words().map(name => "drop {name} (2 ferns)")
+  expect results.map(((_, order)) => order) == (purchases + drops).sorted_by(order => -gains[order])
+  expect gains["buy toss (5 ferns)"] > 0.0 and gains["drop bruise (2 ferns)"] > 0.0
+
+  _ = session.answer("buy toss")
+  expect session.answer("try") == ["There's nothing to try."]
 }

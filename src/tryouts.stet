@@ -1,0 +1,41 @@
+// Tries out the player's orders, as the computer does its own. It's given the lists of both decks,
+// and never where their cards lie.
+import ./cards { Card }
+import ./figures { Figure }
+import ./market { Order, Stall }
+import ./practice { Effort }
+import ./sides { Both }
+
+// Some orders, their total price, and how many more hearts a bout they were worth than none.
+pub data Tryout { plan: List<Order>, price: Int, gain: Figure }
+
+// Tries each order that you could place, and puts the best first.
+pub fn of_each_order(
+  stall: Stall,
+  lists: Both<List<Card>>,
+  effort: Effort,
+  seed: u64,
+) -> List<Tryout> {
+  baseline = practice.total_margin(lists.you, lists.rival, effort, seed)
+  ranked(stall.possible_orders(lists.you).map(order => {
+    deck = stall.deck_after(lists.you, [order]) catch _ { panic("the stall listed this order") }
+    total = practice.total_margin(deck, lists.rival, effort, seed)
+    Tryout {
+      plan: [order],
+      price: stall.price(order),
+      gain: figures.average(total - baseline, effort),
+    }
+  }))
+}
+
+// Goes by the figures as they're printed, so that two that look alike are a tie.
+fn ranked(tryouts: [Tryout]) -> List<Tryout> {
+  tryouts.sorted_by(tryout => (-tryout.gain.tenths, tryout.plan.map(place_in_a_tie)))
+}
+
+fn place_in_a_tie(order: Order) -> (Int, Int) {
+  match order {
+    :buy(card) => (0, Int(card))
+    :drop(card) => (1, Int(card))
+  }
+}
