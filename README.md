@@ -37,6 +37,8 @@ Practice is free, and never changes the season.
     Hearts a bout better than your deck as it is:
       +1.7  buy trip (4 ferns)
 
+**`try PLAN`** tries several orders together, as in `try buy ram drop bruise`. It has to be a plan that you could really place, in that order.
+
 ## What's proved
 **The decks**
 - Each deck always holds exactly its first cards, with the purchases, removals, swaps and bruises in the log. The log is only ever added to. No deal or reshuffle loses or duplicates a card.

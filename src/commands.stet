@@ -10,6 +10,7 @@ pub type Command =
   | next
   | odds
   | try_each
+  | try_plan(List<Order>)
   | look
   | decks
   | log
@@ -21,22 +22,37 @@ pub type Command =
 // Returns none for a line that isn't a command.
 pub fn parse(line: Str) -> Command? {
   lower = line.lower_ascii()
-  match lower.words().list() {
+  words = lower.words().list()
+  match words {
     [] => :look
     ["next"] => :next
     ["odds"] => :odds
     ["try"] => :try_each
+    ["try", ..] => :try_plan(try parse_plan(words[1..]))
     ["decks" | "deck"] => :decks
     ["log"] => :log
     ["cards"] => :cards
     ["rules"] => :rules
     ["help" | "?"] => :help
     ["quit"] => :quit
-    ["buy", name] => :order(:buy(try Card.from_name(name)))
-    ["drop", name] => :order(:drop(try Card.from_name(name)))
     ["play", word] | [word] => parse_move(word)
+    [_, _] => :order(try parse_order(words))
     else => none
   }
+}
+
+fn parse_order(words: [Str]) -> Order? {
+  match words {
+    ["buy", name] => :buy(try Card.from_name(name))
+    ["drop", name] => :drop(try Card.from_name(name))
+    else => none
+  }
+}
+
+fn parse_plan(words: [Str]) -> List<Order>? {
+  var plan = List<Order>()
+  for pair in words.chunks(2) { plan.push(try parse_order(pair)) }
+  plan
 }
 
 fn parse_move(word: Str) -> Command? {
@@ -54,6 +70,13 @@ test "a move is a number or a name" {
 test "an order names its card" {
   expect parse("buy flare") == :order(:buy(:flare))
     and parse("DROP bruise") == :order(:drop(:bruise))
+}
+
+test "a plan is one whole order after another" {
+  expect parse(" Try  buy RAM drop bruise") == :try_plan([:buy(:ram), :drop(:bruise)])
+  expect parse(
+    each("try ram", "try buy", "try buy ram drop", "try buy egg", "try buy ram, drop jab")
+  ) is none
 }
 
 test "other lines aren't commands" {

@@ -25,6 +25,7 @@ pub const commands = """
   next              start the next bout
   odds              in a bout, set each of your cards against those that {rival} may hold
   try               between bouts, try each order that you could place, in {full_effort} imagined bouts
+  try PLAN          try several orders together, as in try buy ram drop bruise
   decks             count both decks and their discards
   log               list every change to the decks
   cards             list every card and its price

@@ -60,7 +60,9 @@ pub fn Session.answer(edit self, line: Str) -> List<Text> {
     :play_slot(_) | :play_card(_) | :odds if not is_fighting => [
       "The bout is over. Type buy CARD, drop CARD or next.",
     ]
-    :order(_) | :next | :try_each if is_fighting => ["Finish the bout first. Play 1, 2 or 3."]
+    :order(_) | :next | :try_each | :try_plan(_) if is_fighting => [
+      "Finish the bout first. Play 1, 2 or 3.",
+    ]
     :play_slot(slot) => @play(slot)
     :play_card(card) => {
       slot =
@@ -74,6 +76,7 @@ pub fn Session.answer(edit self, line: Str) -> List<Text> {
     }
     :odds => screens.hand_odds(View(@season.decks, @season.bout, :you))
     :try_each => @try_each()
+    :try_plan(plan) => @try_plan(plan)
     :look => @prompt()
     :decks => screens.decks(@season)
     :log => report.log(@season)
@@ -142,6 +145,20 @@ fn Session.try_each(self) -> List<Text> {
   screens.tryout_results(
     tryouts.of_each_order(@season.stalls.you, @season.decks.lists(), @season.effort, @tryout_seed)
   )
+}
+
+fn Session.try_plan(self, plan: [Order]) -> List<Text> {
+  tryout = tryouts.of_plan(
+    plan,
+    @season.stalls.you,
+    @season.decks.lists(),
+    @season.effort,
+    @tryout_seed,
+  ) catch refusal {
+    return [explain(refusal)]
+  }
+
+  screens.tryout_results([tryout])
 }
 
 fn explain(refusal: Refusal) -> Text {

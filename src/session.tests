@@ -29,7 +29,7 @@ test "a refusal during a bout changes nothing" {
   expect_refusal(edit session, "4", "That's no command or card. Type help for the commands.")
   expect_refusal(
     edit session,
-    each("next", "buy hook", "drop nudge", "try"),
+    each("next", "buy hook", "drop nudge", "try", "try buy hook"),
     "Finish the bout first. Play 1, 2 or 3.",
   )
 }
@@ -232,4 +232,65 @@ test "try lists each order that you could place, with the best first" {
 
   _ = session.answer("buy toss")
   expect session.answer("try") == ["There's nothing to try."]
+}
+
+test "try gives a plan one line, with its orders and their total price" {
+  var session = season_four(clashes: 8)
+  lines = session.answer("try buy ram drop bruise")
+  expect lines.size == 2 and lines[0] == tryout_heading
+
+  (gain, orders) = read_tryout(lines[1])
+  expect orders == "buy ram, drop bruise (3 ferns)"
+  expect read_tryout(session.answer("try drop bruise buy ram")[1])
+    == (gain, "drop bruise, buy ram (3 ferns)")
+  expect session.answer("try").has(session.answer("try buy trip")[1])
+  expect session.answer("try buy ram drop ram")[1] == "  +0.0  buy ram, drop ram (3 ferns)"
+}
+
+test "plans that lead to the same deck get the same figure" {
+  var session = season_four(clashes: 8)
+  (one, other) = each(
+    ("try buy nudge buy trip", "try buy trip buy nudge"),
+    ("try drop ram buy hook buy ram", "try buy hook"),
+  )
+  expect read_tryout(session.answer(one)[1]).0 == read_tryout(session.answer(other)[1]).0
+}
+
+test "a plan gets the refusal of its first order that can't be placed" {
+  var session = season_four(clashes: 8)
+  (plan, message) = each(
+    ("drop bruise drop nudge", "A deck keeps at least 10 cards. Buy one first."),
+    ("buy ram buy ram", "That card isn't on offer."),
+    ("buy trip drop bruise", "You can't afford that. It costs 2 ferns."),
+    ("drop flare buy flare", "That card isn't in your deck."),
+    ("buy ram drop", "That's no command or card. Type help for the commands."),
+  )
+  expect_refusal(edit session, "try {plan}", message)
+  expect session.season.stalls.you.ferns == 5
+}
+
+test "a plan is checked and priced as if its orders were typed one by one" (seed: u64) {
+  var session = Session(seed, 1), rng = random.new(seed)
+  bouts = 1 + rng.below(6)
+  while session.season.outcomes.size < bouts {
+    _ = session.answer(if session.season.phase is :fighting { "1" } else { "next" })
+  }
+
+  var real = copy session, plan = ""
+  loop {
+    named = real.season.stalls.you.offers + rng.sample(real.season.decks.cards(:you), 3)
+    card = named[rng.below(named.size)]
+    is_a_mistake = rng.chance(0.1)
+    buys = real.season.stalls.you.offers.has(card) != is_a_mistake
+    order = if buys { "buy {card.name}" } else { "drop {card.name}" }
+    plan += " {order}"
+    placed = real.answer(order)
+    if placed.size == 1 {
+      expect session.answer("try {plan}") == placed
+      return
+    }
+
+    spent = session.season.stalls.you.ferns - real.season.stalls.you.ferns
+    expect session.answer("try {plan}")[1].ends_with("{order} ({screens.ferns(spent)})")
+  }
 }

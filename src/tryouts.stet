@@ -28,6 +28,24 @@ pub fn of_each_order(
   }))
 }
 
+// Tries several orders together, or fails with a market.Refusal.
+pub fn of_plan(
+  plan: [Order],
+  stall: Stall,
+  lists: Both<List<Card>>,
+  effort: Effort,
+  seed: u64,
+) -> Tryout {
+  deck = stall.deck_after(lists.you, plan)
+  baseline = practice.total_margin(lists.you, lists.rival, effort, seed)
+  total = practice.total_margin(deck, lists.rival, effort, seed)
+  Tryout {
+    plan,
+    price: plan.sum(order => stall.price(order)),
+    gain: figures.average(total - baseline, effort),
+  }
+}
+
 // Goes by the figures as they're printed, so that two that look alike are a tie.
 fn ranked(tryouts: [Tryout]) -> List<Tryout> {
   tryouts.sorted_by(tryout => (-tryout.gain.tenths, tryout.plan.map(place_in_a_tie)))
