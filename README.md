@@ -39,6 +39,10 @@ Practice is free, and never changes the season.
 
 **`try PLAN`** tries several orders together, as in `try buy ram drop bruise`. It has to be a plan that you could really place, in that order.
 
+**`spar`** or **`spar PLAN`**, between bouts, lets you play a practice bout against Basalt by hand, with freshly shuffled copies of both decks, yours changed by the plan. It ends when a bout would, or when you type `stop`, and brings no bruises, ferns or lessons.
+
+    Sparring over: paces 4-1, hearts 9-3. Nothing counts.
+
 ## What's proved
 **The decks**
 - Each deck always holds exactly its first cards, with the purchases, removals, swaps and bruises in the log. The log is only ever added to. No deal or reshuffle loses or duplicates a card.

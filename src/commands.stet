@@ -11,6 +11,8 @@ pub type Command =
   | odds
   | try_each
   | try_plan(List<Order>)
+  | spar(List<Order>)
+  | stop
   | look
   | decks
   | log
@@ -29,6 +31,8 @@ pub fn parse(line: Str) -> Command? {
     ["odds"] => :odds
     ["try"] => :try_each
     ["try", ..] => :try_plan(try parse_plan(words[1..]))
+    ["spar", ..] => :spar(try parse_plan(words[1..]))
+    ["stop"] => :stop
     ["decks" | "deck"] => :decks
     ["log"] => :log
     ["cards"] => :cards

@@ -26,11 +26,15 @@ pub const commands = """
   odds              in a bout, set each of your cards against those that {rival} may hold
   try               between bouts, try each order that you could place, in {full_effort} imagined bouts
   try PLAN          try several orders together, as in try buy ram drop bruise
+  spar              between bouts, play a practice bout, in which nothing counts
+  spar PLAN         spar with your deck as those orders would leave it
+  stop              end a spar early
   decks             count both decks and their discards
   log               list every change to the decks
   cards             list every card and its price
   rules             explain the game
   quit              end the season early, with its report
+  Practice is free: odds, try and spar never change the season.
   An empty line shows where things stand.
   """
 

@@ -1,12 +1,14 @@
 // The lines that show the player where things stand, and ask for a decision.
-import ./bout { max_clashes, ring_radius }
+import ./bout { Bout, max_clashes, ring_radius }
 import ./cards { Card, listing }
+import ./decks { Decks }
 import ./figures
 import ./market { Order }
 import ./narration { rival }
 import ./odds { Odds }
 import ./season { Season, bouts_in_a_season }
-import ./sides { Side }
+import ./sides { Both, Side }
+import ./spar { Spar }
 import ./tryouts { Tryout }
 import ./view { View }
 
@@ -15,8 +17,10 @@ pub fn bout_heading(season: Season) -> Text {
 }
 
 pub fn hearts(season: Season) -> Text {
-  "Hearts: you {season.hearts(:you)}, {rival} {season.hearts(:rival)}"
+  hearts_line(Both { you: season.hearts(:you), rival: season.hearts(:rival) })
 }
+
+fn hearts_line(won: Both<Int>) -> Text { "Hearts: you {won.you}, {rival} {won.rival}" }
 
 // Draws the two of you in the ring. Your lead pushes the rival toward the right edge.
 pub fn ring(lead: Int) -> Text {
@@ -35,17 +39,32 @@ pub fn ring(lead: Int) -> Text {
 
 pub fn card_line(card: Card) -> Text { "{card.name.pad_end(9)} {card.summary()}" }
 
-// You get the same view as the rival does.
 pub fn clash(season: Season) -> List<Text> {
-  view = View(season.decks, season.bout, :you)
+  position(season.decks, season.bout, hearts(season)) + ["Play 1, 2 or 3."]
+}
+
+pub fn sparring(spar: Spar) -> List<Text> {
+  position(spar.decks, spar.bout, hearts_line(spar.bout.hearts))
+    + ["Sparring. Play 1, 2 or 3, or type stop."]
+}
+
+// A bout that was stopped has no winner, so its totals have no hearts for a win.
+pub fn sparring_over(bout: Bout) -> Text {
+  totals = "{bout.total_hearts(:you)}-{bout.total_hearts(:rival)}"
+  "Sparring over: paces {bout.paces.you}-{bout.paces.rival}, hearts {totals}. Nothing counts."
+}
+
+// You get the same view as the rival does.
+fn position(in_play: Decks, bout: Bout, score: Str) -> List<Text> {
+  view = View(in_play, bout, :you)
   var lines: List<Text> = [
-    "Clash {season.bout.clashes.size + 1} of {max_clashes}.  {hearts(season)}",
+    "Clash {bout.clashes.size + 1} of {max_clashes}.  {score}",
     ring(view.lead),
     "{rival} may hold: {listing(view.unseen)}",
   ]
 
   for slot, card in view.hand { lines.push("  {slot + 1}  {card_line(card)}") }
-  lines + ["Play 1, 2 or 3."]
+  lines
 }
 
 pub fn hand_odds(view: View) -> List<Text> {
@@ -132,13 +151,13 @@ pub fn errands(season: Season) -> List<Text> {
   lines
 }
 
-pub fn decks(season: Season) -> List<Text> {
+pub fn deck_lists(in_play: Decks, shows_discards: Bool) -> List<Text> {
   var lines = List<Text>()
   for side in Side.all {
-    piles = season.decks.piles.of(side)
+    piles = in_play.piles.of(side)
     owner = if side is :you { "Your" } else { "{rival}'s" }
     lines.push("{owner} {piles.size()} cards: {listing(piles.cards())}")
-    if season.phase is :fighting { lines.push("  discarded: {listing(piles.discards)}") }
+    if shows_discards { lines.push("  discarded: {listing(piles.discards)}") }
   }
 
   lines

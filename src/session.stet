@@ -2,6 +2,7 @@
 import random
 import ./cards { Card, listing }
 import ./commands { Command }
+import ./decks { Decks }
 import ./help
 import ./market { Order, Refusal }
 import ./narration
@@ -10,6 +11,8 @@ import ./practice { Effort }
 import ./report
 import ./screens
 import ./season { Season }
+import ./sides { Both }
+import ./spar { Spar }
 import ./tryouts
 import ./view { View }
 
@@ -19,12 +22,21 @@ pub type Session {
   has_quit: Bool = false,
   // Every deck is tried with the same luck, so asking again gives the same figure.
   tryout_seed: u64,
+  spar_rng: random.Rng,
+  spar: Spar? = none,
 }
+  // You only spar in a break, and a spar ends when a bout would.
+  claim if @spar is some(spar) { @season.phase is :shopping and spar.bout.verdict() is none }
 
 pub fn Session.new(seed: u64, effort: Effort) -> Session {
   // The season has the seed's first three streams. Sharing one would replay its luck in practice.
   var practice_rng = random.stream(seed, 3)
-  Session { season: Season(seed, effort), seed, tryout_seed: practice_rng.next() }
+  Session {
+    season: Season(seed, effort),
+    seed,
+    tryout_seed: practice_rng.next(),
+    spar_rng: random.new(practice_rng.next()),
+  }
 }
 
 pub fn Session.is_over(self) -> Bool { @has_quit or @season.phase is :over }
@@ -43,8 +55,9 @@ pub fn Session.answer(edit self, line: Str) -> List<Text> {
     Season.run_rivals_errands,
   ]
 
-  // A line that's refused, or that only looks something up, changes nothing.
+  // A line that's refused, that only looks something up or that's practice leaves the season alone.
   claim match commands.parse(line) {
+    some(_) if old @spar is not none => identical(@season, old @season)
     some(command) => is_carried_out(command, old @season, @season)
     none => identical(self, old self)
   }
@@ -56,17 +69,20 @@ pub fn Session.answer(edit self, line: Str) -> List<Text> {
   command =
     commands.parse(line) else return ["That's no command or card. Type help for the commands."]
   is_fighting = @season.phase is :fighting
+  is_sparring = @spar is not none
   match command {
-    :play_slot(_) | :play_card(_) | :odds if not is_fighting => [
+    :play_slot(_) | :play_card(_) | :odds if not (is_fighting or is_sparring) => [
       "The bout is over. Type buy CARD, drop CARD or next.",
     ]
-    :order(_) | :next | :try_each | :try_plan(_) if is_fighting => [
+    :order(_) | :next | :try_each | :try_plan(_) | :spar(_) if is_fighting => [
       "Finish the bout first. Play 1, 2 or 3.",
+    ]
+    :order(_) | :next | :try_each | :try_plan(_) | :spar(_) if is_sparring => [
+      "Finish sparring first, or type stop.",
     ]
     :play_slot(slot) => @play(slot)
     :play_card(card) => {
-      slot =
-        @season.decks.piles.you.hand.find(card) else return ["There's no {card.name} in your hand."]
+      slot = @view().hand.find(card) else return ["There's no {card.name} in your hand."]
       @play(slot)
     }
     :order(order) => @order(order)
@@ -74,11 +90,13 @@ pub fn Session.answer(edit self, line: Str) -> List<Text> {
       @season.start_next_bout()
       @bout_opening()
     }
-    :odds => screens.hand_odds(View(@season.decks, @season.bout, :you))
+    :odds => screens.hand_odds(@view())
     :try_each => @try_each()
     :try_plan(plan) => @try_plan(plan)
+    :spar(plan) => @start_spar(plan)
+    :stop => @stop_spar()
     :look => @prompt()
-    :decks => screens.decks(@season)
+    :decks => screens.deck_lists(@decks_in_play(), shows_discards: is_fighting or is_sparring)
     :log => report.log(@season)
     :cards => help.card_list()
     :rules => [help.rules()]
@@ -114,13 +132,31 @@ spec fn is_one_clash(yours: Card, before: Season, after: Season) -> Bool {
     and after.bout.clashes == before.bout.clashes + [played]
 }
 
+fn Session.decks_in_play(self) -> read Decks {
+  if @spar is some(spar) { spar.decks } else { @season.decks }
+}
+
+fn Session.view(self) -> View { View(@decks_in_play(), @spar?.bout else @season.bout, :you) }
+
 fn Session.prompt(self) -> List<Text> {
+  if @spar is some(spar) { return screens.sparring(spar) }
   if @season.phase is :fighting { screens.clash(@season) } else { screens.market(@season) }
 }
 
 fn Session.bout_opening(self) -> List<Text> { ["", screens.bout_heading(@season), ""] + @prompt() }
 
 fn Session.play(edit self, slot: Slot) -> List<Text> {
+  var spar = @spar.take() else return @play_for_real(slot)
+  told = narration.tell_clash(spar.play(slot)) + [""]
+  if spar.bout.verdict() is not none {
+    return told + [screens.ring(spar.bout.lead(:you))] + @spar_ending(spar)
+  }
+
+  @spar = spar
+  told + @prompt()
+}
+
+fn Session.play_for_real(edit self, slot: Slot) -> List<Text> {
   require @season.phase is :fighting
 
   var lines = narration.tell_clash(@season.play(slot))
@@ -159,6 +195,24 @@ fn Session.try_plan(self, plan: [Order]) -> List<Text> {
   }
 
   screens.tryout_results([tryout])
+}
+
+fn Session.start_spar(edit self, plan: [Order]) -> List<Text> {
+  require @season.phase is :shopping
+
+  lists = @season.decks.lists()
+  yours = @season.stalls.you.deck_after(lists.you, plan) catch refusal { return [explain(refusal)] }
+  @spar = Spar(Both { you: yours, rival: lists.rival }, edit @spar_rng)
+  ["", "=== Sparring ===", ""] + @prompt()
+}
+
+fn Session.stop_spar(edit self) -> List<Text> {
+  spar = @spar.take() else return ["You aren't sparring."]
+  @spar_ending(spar)
+}
+
+fn Session.spar_ending(self, spar: Spar) -> List<Text> {
+  [screens.sparring_over(spar.bout), ""] + screens.market(@season)
 }
 
 fn explain(refusal: Refusal) -> Text {

@@ -29,7 +29,7 @@ test "a refusal during a bout changes nothing" {
   expect_refusal(edit session, "4", "That's no command or card. Type help for the commands.")
   expect_refusal(
     edit session,
-    each("next", "buy hook", "drop nudge", "try", "try buy hook"),
+    each("next", "buy hook", "drop nudge", "try", "try buy hook", "spar", "spar buy hook"),
     "Finish the bout first. Play 1, 2 or 3.",
   )
 }
@@ -266,6 +266,7 @@ test "a plan gets the refusal of its first order that can't be placed" {
     ("buy ram drop", "That's no command or card. Type help for the commands."),
   )
   expect_refusal(edit session, "try {plan}", message)
+  expect_refusal(edit session, "spar {plan}", message)
   expect session.season.stalls.you.ferns == 5
 }
 
@@ -286,11 +287,50 @@ test "a plan is checked and priced as if its orders were typed one by one" (seed
     plan += " {order}"
     placed = real.answer(order)
     if placed.size == 1 {
-      expect session.answer("try {plan}") == placed
+      expect session.answer("try {plan}") == placed and session.answer("spar {plan}") == placed
       return
     }
 
     spent = session.season.stalls.you.ferns - real.season.stalls.you.ferns
     expect session.answer("try {plan}")[1].ends_with("{order} ({screens.ferns(spent)})")
+    _ = session.answer("spar {plan}")
+    expect session.spar?.decks.lists() == real.season.decks.lists()
+    _ = session.answer("stop")
   }
+}
+
+test "outside a spar, there's nothing to stop" {
+  var session = season_four(clashes: each(0, 8))
+  expect_refusal(edit session, "stop", "You aren't sparring.")
+}
+
+test "a spar uses the plan's deck, and stop returns to the break as it was" {
+  var session = season_four(clashes: 8)
+  the_break = session.answer("")
+  real_log = session.answer("log")
+  opening = session.answer("spar buy ram drop bruise")
+  expect opening[..4] == ["", "=== Sparring ===", "", "Clash 1 of 8.  Hearts: you 0, Basalt 0"]
+  expect opening.last() == "Sparring. Play 1, 2 or 3, or type stop."
+  expect session.answer("") == opening[3..] and session.answer("log") == real_log
+  expect session.answer("decks").join("\n") == """
+    Your 11 cards: nudge, jab, barge x2, hook, ram x2, sidestep x2, strut x2
+      discarded: nothing
+    Basalt's 11 cards: nudge, jab, barge x2, hook, ram, sidestep x2, trip, strut x2
+      discarded: nothing
+    """
+
+  for line in ["buy ram", "drop bruise", "next", "try", "try buy ram", "spar", "spar buy flare"] {
+    expect session.answer(line) == ["Finish sparring first, or type stop."]
+  }
+
+  expect session.answer("stop")
+    == ["Sparring over: paces 0-0, hearts 0-0. Nothing counts.", ""] + the_break
+}
+
+test "quitting a spar gives the real season's report" {
+  var session = season_four(clashes: 8), plain = copy session
+  for line in ["spar", "1"] { _ = session.answer(line) }
+  lines = session.answer("quit")
+  expect session.is_over() and lines == plain.answer("quit")
+  expect lines[4..6] == ["1     Basalt          1-4     3-12", ""]
 }
