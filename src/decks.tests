@@ -8,6 +8,12 @@ pub fn rearrange_yours(edit decks: Decks, wanted: Card, edit rng: random.Rng) ->
   piles.rearrange_unseen(edit decks.piles.you, wanted, edit rng)
 }
 
+// Changes the rival's hand, both draw orders and the shuffles to come.
+pub fn rearrange_secrets(edit decks: Decks, edit rng: random.Rng) {
+  piles.rearrange_draw(edit decks.piles.you, edit rng)
+  _ = piles.rearrange_unseen(edit decks.piles.rival, decks.piles.rival.unseen()[0], edit rng)
+}
+
 test "equal shoves swap owners" {
   var decks = decks_of(:barge, :hook)
   expect decks.play(Both { you: 0, rival: 2 }) == Both<Card> { you: :barge, rival: :hook }

@@ -13,6 +13,11 @@ pub fn rearrange_unseen(edit piles: Piles, wanted: Card, edit rng: random.Rng) -
   slot
 }
 
+pub fn rearrange_draw(edit piles: Piles, edit rng: random.Rng) {
+  rng.shuffle(edit piles.draw)
+  piles.rng = random.new(rng.next())
+}
+
 type Step = play(Slot) | swap(Slot, Card) | add(Card) | remove(Card) | redeal
 
 test "the piles hold the same cards as a plain list" (seed: u8, steps: List<Step>) {

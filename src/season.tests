@@ -32,6 +32,13 @@ pub fn play_out(edit season: Season, decisions: [Decision], inspect: fn(Season))
   }
 }
 
+// Changes all that you mustn't know, and nothing that you can see.
+pub fn rearrange_secrets(edit season: Season, edit rng: random.Rng) {
+  decks.rearrange_secrets(edit season.decks, edit rng)
+  season.stock_rng = random.new(rng.next())
+  season.rival_rng = random.new(rng.next())
+}
+
 // Works out a deck from the first one and the log alone.
 fn deck_from_log(season: Season, side: Side) -> List<Card> {
   var entered = copy first_deck, left = List<Card>()

@@ -1,3 +1,5 @@
+import ./bout
+
 fn session_in_a_break() -> Session { session_after("1,2,3,1,2,3,1,1") }
 
 // All that a player would be shown from here on, over a bout or so.
@@ -333,4 +335,140 @@ test "quitting a spar gives the real season's report" {
   lines = session.answer("quit")
   expect session.is_over() and lines == plain.answer("quit")
   expect lines[4..6] == ["1     Basalt          1-4     3-12", ""]
+}
+
+// Plays the first card until the spar is over, and returns all that was printed.
+fn finish_spar(edit session: Session) -> List<Text> {
+  var lines = List<Text>()
+  while session.spar is not none { lines += session.answer("1") }
+  lines
+}
+
+test "a spar's screens and its score follow the cards that were played in it" {
+  var session = session_in_a_break(), verdicts = Set<bout.Verdict>()
+  the_break = session.answer("")
+  for _ in 0..200 {
+    var lines = session.answer("spar")
+    loop {
+      before = (copy session.spar) else break
+      score = before.bout
+      expect lines.has(
+        "Clash {score.clashes.size + 1} of 8.  Hearts: you {score.hearts.you}, Basalt {score.hearts.rival}"
+      )
+      expect session.answer("odds") == screens.hand_odds(View(before.decks, score, :you))
+      expect session.answer("decks") == screens.deck_lists(before.decks, shows_discards: true)
+      expect session.answer("flare") == ["There's no flare in your hand."]
+
+      var stopped = copy session
+      expect stopped.answer("stop") == [spar_score(score.paces, score.hearts), ""] + the_break
+
+      var after = copy before
+      played = after.play(0)
+      lines = session.answer(played.you.name)
+      told = narration.tell_clash(played) + [""]
+      expect lines[..told.size] == told
+        and (session.spar is none) == (after.bout.verdict() is not none)
+
+      verdict = after.bout.verdict() else continue
+      verdicts.add(verdict)
+      var hearts = copy after.bout.hearts
+      if verdict.winner() is some(winner) { hearts.of(winner) += 6 }
+      expect lines[told.size..]
+        == [screens.ring(after.bout.lead(:you)), spar_score(after.bout.paces, hearts), ""]
+          + the_break
+    }
+  }
+
+  expect verdicts.size == 5  // A draw, and a win and a rout for each side.
+}
+
+fn spar_score(paces: Both<Int>, hearts: Both<Int>) -> Text {
+  "Sparring over: paces {paces.you}-{paces.rival}, hearts {hearts.you}-{hearts.rival}. Nothing counts."
+}
+
+test "each spar is shuffled afresh, and the same lines deal the same spars" {
+  var session = session_in_a_break(), again = session_in_a_break(), openings = Set<List<Text>>()
+  figures = session.answer("try")
+  for _ in 0..20 {
+    opening = session.answer("spar")
+    expect again.answer("spar") == opening and again.answer("stop") == session.answer("stop")
+    openings.add(opening)
+  }
+
+  expect openings.size >= 18  // Two shuffles may deal the same hand by chance.
+  expect session.answer("try") == figures
+}
+
+test "after try and a whole spar, the season goes on as it would have" {
+  var session = season_four(clashes: 8), plain = copy session
+  for line in ["try", "spar"] { _ = session.answer(line) }
+  expect finish_spar(edit session).count(line => line.starts_with("Sparring over: ")) == 1
+
+  opening = session.answer("next")
+  expect opening == plain.answer("next") and opening[3] == "Clash 1 of 8.  Hearts: you 3, Basalt 12"
+  expect session.season.decks.piles.you.hand == [:barge, :ram, :barge]
+  while not plain.is_over() {
+    line = if plain.season.phase is :fighting { "1" } else { "next" }
+    expect session.answer(line) == plain.answer(line)
+  }
+}
+
+// A move in a bout. In a break, it's a possible order, or else none.
+fn random_decision(season: Season, edit rng: random.Rng) -> Text? {
+  if season.phase is :fighting { return "{rng.between(1, 3)}" }
+  if rng.chance(0.3) { return none }
+
+  match try rng.choice(season.stalls.you.possible_orders(season.decks.cards(:you))) {
+    :buy(card) => "buy {card.name}"
+    :drop(card) => "drop {card.name}"
+  }
+}
+
+// Uses every practice command, and returns all that was printed. A spar may be stopped or finished.
+fn practice_at_random(edit session: Session, seed: u64) -> List<Text> {
+  var rng = random.new(seed), lines = List<Text>()
+  plan = random_decision(session.season, edit rng) else ""
+  for line in ["odds", "try", "try {plan}", "spar {plan}"] { lines += session.answer(line) }
+  while session.spar is not none and rng.chance(0.9) {
+    for line in ["odds", "decks", "log", "{rng.between(1, 3)}"] { lines += session.answer(line) }
+  }
+
+  lines + session.answer("stop")
+}
+
+test "a season is the same, line for line, with practice before every move" (seed: u64) {
+  var session = Session(seed, 1), plain = Session(seed, 1), rng = random.new(seed)
+  while not plain.is_over() {
+    _ = practice_at_random(edit session, rng.next())
+    line = random_decision(plain.season, edit rng) else "next"
+    expect session.answer("log") == plain.answer("log")
+      and session.answer(line) == plain.answer(line)
+  }
+}
+
+test "practice prints the same, whatever the rival holds and whatever will be drawn" (seed: u64) {
+  var session = Session(seed, 1), rng = random.new(seed)
+  while not session.is_over() {
+    var other = copy session
+    season.rearrange_secrets(edit other.season, edit rng)
+    choices = rng.next()
+    expect practice_at_random(edit session, choices) == practice_at_random(edit other, choices)
+    _ = session.answer(random_decision(session.season, edit rng) else "next")
+  }
+}
+
+test "a spar's deal matches the next real one no more often than by chance" {
+  var matches = 0
+  for seed in 0..100 {
+    var session = Session(u64(seed), 1)
+    while session.season.phase is :fighting { _ = session.answer("1") }
+    _ = session.answer("spar")
+    dealt = session.decks_in_play().piles
+    for line in ["stop", "next"] { _ = session.answer(line) }
+    matches += sides.Side.all.count(
+      side => dealt.of(side).hand == session.season.decks.piles.of(side).hand
+    )
+  }
+
+  expect matches <= 4  // About one hand in 300 would.
 }
