@@ -57,6 +57,7 @@ pub fn Decks.new(first: Both<List<Card>>, edit rng: random.Rng) -> Decks {
 
 pub fn Decks.cards(self, side: Side) -> List<Card> {
   claim every card: Card { result.count_of(card) == @copies(side, card) }
+  claim result.size == @piles.of(side).size() and result.size >= min_deck_size
   claim piles.is_in_table_order(result)
 
   @piles.of(side).cards()

@@ -114,6 +114,8 @@ pub fn Stall.refusal(self, deck: [Card], order: Order) -> Refusal? {
 
 // Every order that wouldn't be refused.
 pub fn Stall.possible_orders(self, deck: [Card]) -> List<Order> {
+  claim every order in result { @refusal(deck, order) is none }
+
   orders = @offers.map(card => Order.buy(card)) + Card.all.map(card => Order.drop(card))
   orders.filter(order => @refusal(deck, order) is none)
 }
@@ -152,10 +154,48 @@ pub fn Stall.place(edit self, edit decks: Decks, side: Side, order: Order) {
 pub fn Stall.deck_after(self, deck: [Card], plan: [Order]) -> List<Card> {
   require deck.size >= min_deck_size
 
+  // These two fix the list, so plans that lead to the same cards are simulated alike.
+  claim if succeeds { piles.is_in_table_order(result) }
+  claim if succeeds {
+    every card: Card {
+      result.count_of(card)
+        == deck.count_of(card) + plan.count_of(:buy(card)) - plan.count_of(:drop(card))
+    }
+  }
+
+  // You can only practice with a deck that you could pay for, and that can be dealt.
+  claim if succeeds {
+    plan.sum(order => @price(order)) <= @ferns and result.size >= min_deck_size
+  }
+
+  claim if succeeds {
+    every card: Card { plan.count_of(:buy(card)) <= Int(@offers.has(card)) }
+  }
+
+  claim if plan.is_empty() { succeeds }
+  claim if plan is [order] { succeeds == (@refusal(deck, order) is none) }
+
   // The orders are really placed, but on copies. Those are never played from, so any shuffle will
   // do.
   var stall = copy self, any_shuffle = random.new(0)
   var decks = Decks(Both { you: deck, rival: deck }, edit any_shuffle)
-  for order in plan { stall.place(edit decks, :you, order) }
+  for at, order in plan {
+    invariant every card: Card {
+      decks.copies(:you, card)
+        == deck.count_of(card) + plan[..at].count_of(:buy(card)) - plan[..at].count_of(:drop(card))
+    }
+
+    invariant every card: Card {
+      plan[..at].count_of(:buy(card)) + Int(stall.offers.has(card)) == Int(@offers.has(card))
+    }
+
+    invariant stall.lessons == @lessons
+    invariant stall.ferns == @ferns - plan[..at].sum(done => @price(done))
+    invariant if at == 0 { decks.piles.you.size() == deck.size }
+    invariant if at > 0 { @refusal(deck, plan[0]) is none }
+
+    stall.place(edit decks, :you, order)
+  }
+
   decks.cards(:you)
 }

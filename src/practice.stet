@@ -5,6 +5,7 @@ import ./bout { Bout, max_clashes }
 import ./cards { Card }
 import ./decks { Change, Decks }
 import ./market { Order, Stall }
+import ./piles { min_deck_size }
 import ./sides { Both }
 import ./tactics
 import ./view { View }
@@ -109,6 +110,9 @@ pub fn average_margin(mine: [Card], theirs: [Card], effort: Effort, seed: u64) -
 
 // How much better it went for `mine`, added up over the simulated bouts.
 pub fn total_margin(mine: [Card], theirs: [Card], effort: Effort, seed: u64) -> F64 {
+  require mine.size >= min_deck_size, theirs.size >= min_deck_size
+  claim never panics
+
   var total = 0.0
   for index in 0..effort {
     var rng = random.stream(seed, index)
