@@ -85,7 +85,7 @@ proof fn errands_look_alike(a: Season, b: Season) {
   same_log_same_cards(a.decks, b.decks, :rival)
 }
 
-proof fn same_log_same_cards(a: Decks, b: Decks, side: Side) {
+pub proof fn same_log_same_cards(a: Decks, b: Decks, side: Side) {
   require a.first == b.first and a.log == b.log
   claim if a.cards(side) returns in_a and b.cards(side) returns in_b { in_a == in_b }
 

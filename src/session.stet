@@ -16,6 +16,8 @@ import ./spar { Spar }
 import ./tryouts
 import ./view { View }
 
+part isolation
+
 pub type Session {
   season: Season,
   seed: u64,
@@ -65,6 +67,10 @@ pub fn Session.answer(edit self, line: Str) -> List<Text> {
   // Nothing is bought or dropped in your name unless you typed it, and you only quit by saying so.
   claim before Season.order(_, order) { commands.parse(line) == :order(order) }
   claim @has_quit == (commands.parse(line) == :quit)
+
+  // You only spar by asking to, and you can always stop.
+  claim if old @spar is none and @spar is not none { commands.parse(line) is some(:spar(_)) }
+  claim if commands.parse(line) == :stop { @spar is none }
 
   command =
     commands.parse(line) else return ["That's no command or card. Type help for the commands."]

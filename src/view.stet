@@ -32,3 +32,13 @@ pub proof fn your_hand_is_hidden(a: Decks, b: Decks, bout: Bout) {
 
   piles.has_one_table_order(a.piles.you.unseen(), b.piles.you.unseen())
 }
+
+// The same goes for what you see of the rival's cards.
+pub proof fn rivals_hand_is_hidden(a: Decks, b: Decks, bout: Bout) {
+  require a.piles.you.hand == b.piles.you.hand
+  require a.piles.rival.discards == b.piles.rival.discards
+  require every card: Card { a.copies(:rival, card) == b.copies(:rival, card) }
+  claim View(a, bout, :you) == View(b, bout, :you)
+
+  piles.has_one_table_order(a.piles.rival.unseen(), b.piles.rival.unseen())
+}
