@@ -64,6 +64,11 @@ pub fn Session.answer(edit self, line: Str) -> List<Text> {
     none => identical(self, old self)
   }
 
+  // What a real move does depends on the season alone, and so not on any practice before it.
+  claim if old @spar is none and commands.parse(line) is some(command) {
+    identical(@season, season_after(old @season, command))
+  }
+
   // Nothing is bought or dropped in your name unless you typed it, and you only quit by saying so.
   claim before Season.order(_, order) { commands.parse(line) == :order(order) }
   claim @has_quit == (commands.parse(line) == :quit)
@@ -130,6 +135,21 @@ spec fn is_carried_out(command: Command, before: Season, after: Season) -> Bool 
       and after.stalls == before.stalls
     else => identical(after, before)
   }
+}
+
+// The game without any practice. Only a claim calls this.
+fn season_after(take played: Season, command: Command) -> Season {
+  match (played.phase, command) {
+    (:fighting, :play_slot(slot)) => _ = played.play(slot)
+    (:fighting, :play_card(card)) => if played.decks.piles.you.hand.find(card) is some(slot) {
+      _ = played.play(slot)
+    }
+    (:shopping, :order(order)) => played.order(order) catch _ {}
+    (:shopping, :next) => played.start_next_bout()
+    else => {}
+  }
+
+  played
 }
 
 spec fn is_one_clash(yours: Card, before: Season, after: Season) -> Bool {
