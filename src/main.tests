@@ -21,6 +21,17 @@ test "the end of the input is the same as quit" with scenarios {
   })
 }
 
+test "the end of the input in a spar gives the real season's report" with scenarios {
+  with_game(() => {
+    in_a_spar = "1\n".repeat(8) + "spar\n1\n"
+    ended = run_command("--seed 4", input: in_a_spar)
+    expect ended == run_command("--seed 4", input: in_a_spar + "quit\n") and ended.exit_code == 0
+    expect ended.stdout.ends_with(
+      "Hearts: you 3, Basalt 12\nYou wandered off before Magnolia could choose.\n"
+    )
+  })
+}
+
 test "a seed that isn't a whole number is refused" with scenarios {
   with_game(() => {
     expect run_command(each("--seed x", "--seed -1")).exit_code == 2

@@ -25,3 +25,17 @@ test "$(head -n 1 other)" != "$(head -n 1 first)"
 { head -c 20000000 /dev/zero | tr '\0' x; printf '\n\377\376\n1\n'; } | "$PROGRAM" > odd
 test "$(grep -c "^That's no command" odd)" = 2
 grep -q '^Clash 2 of 8' odd
+
+# A season ends the same after practice in every break.
+season | "$PROGRAM" --seed 4 > plain
+season | awk '/^drop/ { print "try\ntry drop strut\nspar\nodds\n1\nstop" } { print }' |
+  "$PROGRAM" --seed 4 > practiced
+test "$(grep -c '^Sparring over' practiced)" = 6
+test "$(sed -n '/^=== Bout 7/,$p' practiced)" = "$(sed -n '/^=== Bout 7/,$p' plain)"
+
+# A huge plan is refused at its first bad order.
+{
+  yes 1 | head -n 8
+  for command in try spar; do printf '%s' $command; yes ' buy ram' | head -n 1000000 | tr -d '\n'; echo; done
+} | "$PROGRAM" --seed 4 > huge
+test "$(grep -c "^That card isn't on offer" huge)" = 2
