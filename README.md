@@ -28,7 +28,7 @@ At any time, type `decks`, `log`, `cards`, `rules`, `help` or `quit`.
 ## Practicing
 Practice is free, and never changes the season.
 
-**`odds`**, during a bout, sets each card in your hand against each card that Basalt may hold, counting every copy equally. The paces and hearts are what your card would win less what Basalt's would, on average, without the hearts for winning the bout.
+**`odds`**, during a bout or a spar, sets each card in your hand against each card that Basalt may hold, counting every copy equally. The paces and hearts are what your card would win less what Basalt's would, on average, without the hearts for winning the bout.
 
       1  hook: lands on 4 of 10, locks with 3, +0.6 paces, +0.0 hearts
 
@@ -63,6 +63,13 @@ Practice is free, and never changes the season.
 - Each side starts with none and gets five in each break. In every break, Basalt pays the price of each order that's logged for it. It never buys and drops the same card in one break. No order is free, and no bruise is on offer.
 - Your order goes through exactly when you have the ferns, and the card is on offer or, for a drop, is in your deck of more than ten. It changes only your deck, and takes just its price, from you. A drop costs two ferns, and a learned move two less than usual, but at least one.
 
+**Practice**
+- No `odds`, `try`, `spar` or `stop`, and no line typed in a spar, changes anything in the season, including its luck to come. What a real move does to the season doesn't depend on any practice before it.
+- The cards that `odds` works from, the lines that `try` prints and the spar that's dealt are the same whatever Basalt really holds, however either real draw pile is ordered and however they'll be shuffled.
+- In each clash of a spar, Basalt plays the same card whatever you hold or reveal, on the same terms as in a real bout, and counting can't give your hand away there either.
+- A spar starts only when you ask for one in a break. It goes on no longer than a bout would, `stop` always ends it, and only swaps change its decks.
+- A plan that's accepted costs no more than you have, and buys only cards on offer, once each. Its deck is yours with exactly those purchases and drops.
+
 **Commands and the report**
 - Once a line has been read as a command, it plays your card once, places your order, starts the next bout or leaves the season as it was. So a refused command costs nothing. No order is placed for you unless you typed it, and no line but `quit` ends a season early.
 - The game never hangs while answering a line, and never crashes there, unless memory runs out or one of the checks at run time below fails.
@@ -72,6 +79,9 @@ Practice is free, and never changes the season.
 - Which card beats which and by how much, that shuffles mix the cards, and that each card that's counted as unseen could be in the hand.
 - Which moves are learned and which cards each side is offered. It's proved that three cards are drawn, and that a lesson is found if the other side played any move. A plain model checks what reaches each stall, in every break of generated seasons.
 - That Basalt plays and shops the same for a whole season while your unseen cards are rearranged, and how well it does either.
+- The figures of `odds` and `try`, their rounding and their order, and that plans with the same deck get the same figure.
+- That a plan of several orders is accepted whenever typing them would be, which refusal it gets, and that a spar is dealt from the plan's deck.
+- That a spar's shuffles are fresh, and unrelated to the season's. Its screens, that it doesn't end early, and that a whole season prints the same lines with practice as without.
 - Adding up the season's hearts and wins.
 - Reading a line as a command, and the printed text. That includes the report's tables and endings, the log's dates, `decks`, `cards`, and what `rules` says about clashes and lesson prices. No test reads the rest of `rules`, or the wording of `help`.
 - That a season can always be finished, which is tested with generated input.
