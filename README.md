@@ -66,8 +66,8 @@ Practice is free, and never changes the season.
 **Practice**
 - No `odds`, `try`, `spar` or `stop`, and no line typed in a spar, changes anything in the season, including its luck to come. What a real move does to the season doesn't depend on any practice before it.
 - The cards that `odds` works from, the lines that `try` prints and the spar that's dealt are the same whatever Basalt really holds, however either real draw pile is ordered and however they'll be shuffled.
-- In each clash of a spar, Basalt plays the same card whatever you hold or reveal, on the same terms as in a real bout, and counting can't give your hand away there either.
-- A spar starts only when you ask for one in a break. It goes on no longer than a bout would, `stop` always ends it, and only swaps change its decks.
+- In each clash of a spar, Basalt plays the same card whatever you hold or reveal, on the same terms as in a real bout, and counting can't give your hand away unless all your cards are the same.
+- You only go from the season into a spar by asking for one in a break. A spar goes on no longer than a bout would, `stop` always ends it, and its clashes change its decks only by swaps.
 - A plan that's accepted costs no more than you have, and buys only cards on offer, once each. Its deck is yours with exactly those purchases and drops.
 
 **Commands and the report**
