@@ -1,7 +1,7 @@
 # Notes
 
 ## Open questions
-None.
+- How should `log` and the report show an order that was taken back? The ticket doesn't say. Rule 1 allows only four kinds of change, and the log is only ever added to, so the order stays and `undo` is logged as its opposite. Taking back `drop bruise` therefore reads `You bought a bruise.` Erasing the order, or a fifth kind of entry, would need one of those rules changed.
 
 ## Rules that must always hold
 1. A card enters or leaves my deck only through a purchase, a removal, a swap or a bruise, and each of those is in the log.
@@ -13,6 +13,8 @@ None.
 7. I always have a full hand to play from, and the season ends with a report that matches both decks.
 8. Practice (`odds`, `try` and `spar`) never changes the season. With it or without it, the same real moves give the same deals, offers, choices by Basalt, log and report.
 9. Practice never gives away Basalt's real hand, or either real draw order.
+10. `undo` leaves me just the cards, ferns and offers that I had before that order, so I can never gain by it.
+11. `undo` never changes Basalt's deck or ferns, or the score.
 
 ## Other rules
 - Both sides start with the same ten cards, and both decks are shuffled and dealt afresh for each bout.
@@ -21,8 +23,9 @@ None.
 - Two displays both land. A bout that ends level is a draw, with no bruise and no hearts for a win.
 - A lesson is only an offer. Basalt may turn it down, and a bout in which you play only bruises teaches it nothing.
 - When moves of the same price could be learned, those that `cards` lists first are.
-- Each offer can be bought once by each side, and lasts for one break. A learned move costs at least one fern. Bruises can't be bought or learned.
+- Each offer can be bought once by each side, not counting a purchase that was taken back, and lasts for one break. A learned move costs at least one fern. Bruises can't be bought or learned.
 - Dropping any card costs two ferns, and is refused if the deck would have fewer than ten cards. Unspent ferns are kept.
+- In the log and the report, taking back a purchase counts as a drop, and taking back a drop as a purchase, even of a bruise. The order itself still counts there too.
 - A deck may be all copies of one card, such as ten bruises, though counting then gives its hand away.
 - Basalt shops first, and you see what it did. There's no shopping after the last bout.
 - If hearts and wins are both level, Magnolia chooses neither.
@@ -30,8 +33,8 @@ None.
 - Commands ignore case and extra spaces. The same seed and the same lines give the same output, practice included.
 - The figures of `odds` and `try` have a sign and one decimal. Halves round away from zero, and what rounds to zero is `+0.0`.
 - `try` puts the highest printed figure first. Ties go to purchases before drops, and then by the order of `cards`.
-- Until you really place an order or type `next`, plans that lead to the same deck get the same figure, however often you ask or spar.
+- Until you really place an order, take one back or type `next`, plans that lead to the same deck get the same figure, however often you ask or spar.
 - A plan's orders are checked in turn, as if you were placing them. The first that would be refused gives its usual refusal, and nothing is tried. A plan that can't be read is no command, even in a bout or a spar. A plan is printed in the order typed, in lower case.
 - Between bouts, `odds` answers as `1` does. In a real bout, `try` and `spar` answer as `next` does. Outside a spar, `stop` is refused.
-- Each spar is shuffled afresh, and its hearts start at 0. Its swaps last until it ends. In it, `odds` and `decks` show the copies, `log` and `quit` are about the real season, and `buy`, `drop`, `next`, `try` and `spar` are refused.
+- Each spar is shuffled afresh, and its hearts start at 0. Its swaps last until it ends. In it, `odds` and `decks` show the copies, `log` and `quit` are about the real season, and `buy`, `drop`, `undo`, `next`, `try` and `spar` are refused.
 - A spar's last clash is followed by the ring, its score and the break, and `stop` by just the score and the break. The score includes the six hearts for a win, unless you stopped.
