@@ -150,6 +150,11 @@ pub fn Stall.place(edit self, edit decks: Decks, side: Side, order: Order) {
   }
 }
 
+// An order that went through, with the stall as it was just before.
+pub data Receipt { order: Order, stall: Stall }
+
+pub fn Receipt.price(self) -> Int { @stall.price(@order) }
+
 // The deck that placing these orders in turn would leave. It fails with the first Refusal.
 pub fn Stall.deck_after(self, deck: [Card], plan: [Order]) -> List<Card> {
   require deck.size >= min_deck_size

@@ -4,7 +4,7 @@ import random
 import ./bout { Bout, Verdict, max_clashes }
 import ./cards { Card }
 import ./decks { Change, Decks, swaps_in }
-import ./market { Order, Stall }
+import ./market { Order, Receipt, Stall }
 import ./piles { Slot }
 import ./practice { Effort, Errands }
 import ./sides { Both, Side }
@@ -39,6 +39,8 @@ pub type Season {
   pub readonly bout: Bout = Bout(),
   pub readonly outcomes: List<Outcome> = [],
   pub readonly stalls: Both<Stall> = Both { you: Stall(), rival: Stall() },
+  // Your orders of this break that still stand, with the latest last.
+  pub readonly receipts: List<Receipt> = [],
   pub readonly errands: Errands = Errands {},
   pub readonly effort: Effort,
   stock_rng: random.Rng,
@@ -215,7 +217,23 @@ pub fn Season.order(edit self, order: Order) {
   claim @stalls.you.lessons == stall.lessons and @stalls.rival == (old @stalls).rival
   claim @phase is :shopping and @outcomes == old @outcomes
 
+  receipt = Receipt { order, stall: @stalls.you }
   @stalls.you.place(edit @decks, :you, order)
+  @receipts.push(receipt)
+}
+
+// Takes back your latest order of this break that still stands, or returns none if there isn't one.
+pub fn Season.undo(edit self) -> Receipt? {
+  receipt = try @receipts.pop()
+  @stalls.you = receipt.stall
+
+  // The log is never rewritten, so the card moves by a removal or a purchase of its own.
+  match receipt.order {
+    :buy(card) => @decks.remove(:you, card)
+    :drop(card) => @decks.purchase(:you, card)
+  }
+
+  receipt
 }
 
 pub fn Season.start_next_bout(edit self) {
@@ -225,6 +243,7 @@ pub fn Season.start_next_bout(edit self) {
   claim @phase is :fighting and @bout.clashes.is_empty()
   claim every side: Side { @decks.piles.of(side).discards.is_empty() }
 
+  @receipts.clear()
   @decks.redeal()
   @bout = Bout()
   @phase = :fighting

@@ -5,19 +5,22 @@ fn finish_bout(edit season: Season) {
 }
 
 // One decision of the player's. The slot is used during a bout, and the order during a break.
-pub data Decision { slot: Slot, order: Order? }
+// Without an order, it may be to undo.
+pub data Decision { slot: Slot, order: Order?, undoes: Bool }
 
-// Makes these decisions over and over, and checks the season after each.
-pub fn play_out(edit season: Season, decisions: [Decision], inspect: fn(Season)) {
+// Makes these decisions over and over. After each, `inspect` is given the season, and whether the
+// decision was to undo.
+pub fn play_out(edit season: Season, decisions: [Decision], inspect: fn(Season, Bool)) {
   var turn = 0
   while season.phase is not :over {
     decision = if decisions.is_empty() {
-      Decision { slot: 0, order: none }
+      Decision { slot: 0, order: none, undoes: false }
     } else {
       decisions[turn % decisions.size]
     }
 
     turn += 1
+    undoes = season.phase is :shopping and decision.order is none and decision.undoes
     if season.phase is :fighting {
       _ = season.play(decision.slot)
     } else {
@@ -25,10 +28,11 @@ pub fn play_out(edit season: Season, decisions: [Decision], inspect: fn(Season))
         season.order(order) catch _ {}
       }
 
+      if undoes { _ = season.undo() }
       if turn % 4 == 0 { season.start_next_bout() }
     }
 
-    inspect(season)
+    inspect(season, undoes)
   }
 }
 
@@ -63,7 +67,7 @@ fn deck_from_log(season: Season, side: Side) -> List<Card> {
 
 test "the log explains both decks all season" (seed: u64, decisions: List<Decision>) {
   var season = new_season(seed)
-  play_out(edit season, decisions, now => {
+  play_out(edit season, decisions, (now, _) => {
     for side in Side.all { expect now.decks.cards(side) == deck_from_log(now, side) }
   })
 
@@ -72,7 +76,7 @@ test "the log explains both decks all season" (seed: u64, decisions: List<Decisi
 
 test "each side has one bruise for a defeat, two for a rout, and no others" {
   var season = new_season(u64(each(0..20)))
-  play_out(edit season, [], _ => {})
+  play_out(edit season, [], (_, _) => {})
   for side in Side.all {
     defeats = season.outcomes.count(outcome => outcome.verdict == :win(side.other()))
     routs = season.outcomes.count(outcome => outcome.verdict == :rout(side.other()))
@@ -189,15 +193,23 @@ test "in every break, both sides get their offers and pay for what the log says 
 ) {
   var season = new_season(seed), stock_rng = random.stream(seed, 1)
   var purses = Both { you: Purse {}, rival: Purse {} }, breaks = 0, changes_read = 0
-  play_out(edit season, decisions, now => {
+  var your_earlier_purses = List<Purse>()
+  play_out(edit season, decisions, (now, undid) => {
     if now.phase is :shopping and now.outcomes.size > breaks {
       breaks += 1
+      your_earlier_purses.clear()
       stock = market.draw_stock(edit stock_rng)
       purses.you.start_break(stock, now.bout.clashes.map(played => played.rival))
       purses.rival.start_break(stock, now.bout.clashes.map(played => played.you))
     }
 
+    if undid and your_earlier_purses.pop() is some(earlier) {
+      purses.you = earlier
+      changes_read += 1  // The log's entry for an undo is no order.
+    }
+
     for change in now.decks.log[changes_read..] {
+      if change is :purchase(:you, _) | :removal(:you, _) { your_earlier_purses.push(purses.you) }
       if change is :purchase(side, card) { purses.of(side).buy(card) }
       if change is :removal(side, _) { purses.of(side).ferns -= 2 }
     }
@@ -212,6 +224,40 @@ test "in every break, both sides get their offers and pay for what the log says 
   })
 
   expect breaks == 6
+}
+
+// All that an undo has to put back or leave alone.
+fn holdings(season: Season) -> (Both<List<Card>>, Both<Stall>, List<Outcome>) {
+  (season.decks.lists(), season.stalls, season.outcomes)
+}
+
+test "however orders and undos are mixed, each undo returns to just before its order" (seed: u64) {
+  var season = new_season(seed), rng = random.new(seed)
+  for _ in 0..6 {
+    finish_bout(edit season)
+    var standing = List<(Order, Season)>()
+    for _ in 0..30 {
+      before = copy season
+      if rng.chance(0.6) {
+        named = season.stalls.you.offers + season.decks.cards(:you)
+        card = named[rng.below(named.size)]
+        order: Order = if rng.chance(0.5) { :buy(card) } else { :drop(card) }
+        season.order(order) catch _ { continue }
+        standing.push((order, before))
+      } else if standing.pop() is some((order, earlier)) {
+        receipt = season.undo() else panic("an order still stands")
+        expect holdings(season) == holdings(earlier) and receipt.order == order
+        expect receipt.price() == season.stalls.you.ferns - before.stalls.you.ferns
+        expect season.decks.cards(:you) == deck_from_log(season, :you)
+      } else {
+        expect season.undo() is none
+        expect holdings(season) == holdings(before) and season.decks.log == before.decks.log
+      }
+    }
+
+    season.start_next_bout()
+    expect season.undo() is none
+  }
 }
 
 // A bout with this verdict, which opens with this many struts by one side.
