@@ -7,6 +7,7 @@ pub type Command =
   | play_slot(Slot)
   | play_card(Card)
   | order(Order)
+  | undo
   | next
   | odds
   | try_each
@@ -27,6 +28,7 @@ pub fn parse(line: Str) -> Command? {
   words = lower.words().list()
   match words {
     [] => :look
+    ["undo"] => :undo
     ["next"] => :next
     ["odds"] => :odds
     ["try"] => :try_each
@@ -74,6 +76,11 @@ test "a move is a number or a name" {
 test "an order names its card" {
   expect parse("buy flare") == :order(:buy(:flare))
     and parse("DROP bruise") == :order(:drop(:bruise))
+}
+
+test "undo takes no more words" {
+  expect parse(" Undo ") == :undo
+  expect parse(each("undo ram", "undo 2", "undo buy ram", "try undo", "play undo")) is none
 }
 
 test "a plan is one whole order after another" {

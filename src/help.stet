@@ -22,6 +22,7 @@ pub const commands = """
   1, 2, 3 or CARD   play a card from your hand
   buy CARD          between bouts, add a card to your deck
   drop CARD         between bouts, remove one
+  undo              take back your latest order of this break, and get its ferns back
   next              start the next bout
   odds              in a bout, set each of your cards against those that {rival} may hold
   try               between bouts, try each order that you could place, in {full_effort} imagined bouts

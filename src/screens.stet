@@ -3,7 +3,7 @@ import ./bout { Bout, max_clashes, ring_radius }
 import ./cards { Card, listing }
 import ./decks { Decks }
 import ./figures
-import ./market { Order }
+import ./market { Order, Receipt }
 import ./narration { rival }
 import ./odds { Odds }
 import ./season { Season, bouts_in_a_season }
@@ -105,6 +105,10 @@ pub fn order_done(order: Order) -> Text {
     :buy(card) => "bought a {card.name}"
     :drop(card) => "dropped a {card.name}"
   }
+}
+
+pub fn taken_back(receipt: Receipt) -> Text {
+  "You took back {order_typed(receipt.order)} ({ferns(receipt.price())})."
 }
 
 pub fn tryout_results(results: [Tryout]) -> List<Text> {

@@ -85,10 +85,10 @@ pub fn Session.answer(edit self, line: Str) -> List<Text> {
     :play_slot(_) | :play_card(_) | :odds if not (is_fighting or is_sparring) => [
       "The bout is over. Type buy CARD, drop CARD or next.",
     ]
-    :order(_) | :next | :try_each | :try_plan(_) | :spar(_) if is_fighting => [
+    :order(_) | :undo | :next | :try_each | :try_plan(_) | :spar(_) if is_fighting => [
       "Finish the bout first. Play 1, 2 or 3.",
     ]
-    :order(_) | :next | :try_each | :try_plan(_) | :spar(_) if is_sparring => [
+    :order(_) | :undo | :next | :try_each | :try_plan(_) | :spar(_) if is_sparring => [
       "Finish sparring first, or type stop.",
     ]
     :play_slot(slot) => @play(slot)
@@ -97,6 +97,7 @@ pub fn Session.answer(edit self, line: Str) -> List<Text> {
       @play(slot)
     }
     :order(order) => @order(order)
+    :undo => @undo()
     :next => {
       @season.start_next_bout()
       @bout_opening()
@@ -129,6 +130,10 @@ spec fn is_carried_out(command: Command, before: Season, after: Season) -> Bool 
         == before.decks.log + [order.change(:you)]
       and after.stalls.you.ferns == stall.ferns - stall.price(order)
       and after.stalls.rival == before.stalls.rival
+    (:shopping, :undo) if before.receipts.last() is some(receipt) => after.decks.log
+        == before.decks.log + [receipt.order.opposite().change(:you)]
+      and after.stalls.you == receipt.stall
+      and after.stalls.rival == before.stalls.rival
     (:shopping, :next) => after.phase is :fighting
       and after.bout.clashes.is_empty()
       and after.decks.log == before.decks.log
@@ -145,6 +150,7 @@ fn season_after(take played: Season, command: Command) -> Season {
       _ = played.play(slot)
     }
     (:shopping, :order(order)) => played.order(order) catch _ {}
+    (:shopping, :undo) => _ = played.undo()
     (:shopping, :next) => played.start_next_bout()
     else => {}
   }
@@ -201,6 +207,11 @@ fn Session.order(edit self, order: Order) -> List<Text> {
 
   @season.order(order) catch refusal { return [explain(refusal)] }
   ["You {screens.order_done(order)}.", ""] + @prompt()
+}
+
+fn Session.undo(edit self) -> List<Text> {
+  receipt = @season.undo() else return ["There's nothing to undo."]
+  [screens.taken_back(receipt), ""] + @prompt()
 }
 
 fn Session.try_each(self) -> List<Text> {

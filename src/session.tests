@@ -151,7 +151,14 @@ test "on quitting, an unfinished bout has no row in the report, but its hearts c
     == ["Hearts: you 3, Basalt 3", "You wandered off before Magnolia could choose."]
 }
 
-type Input = move(Slot) | name(cards.Card) | buy(cards.Card) | drop(cards.Card) | next | other(Text)
+type Input =
+  | move(Slot)
+  | name(cards.Card)
+  | buy(cards.Card)
+  | drop(cards.Card)
+  | undo
+  | next
+  | other(Text)
 
 fn Input.line(self) -> Text {
   match self {
@@ -159,6 +166,7 @@ fn Input.line(self) -> Text {
     :name(card) => card.name
     :buy(card) => "buy {card.name}"
     :drop(card) => "drop {card.name}"
+    :undo => "undo"
     :next => "next"
     :other(text) => text
   }
@@ -424,6 +432,13 @@ fn random_decision(season: Season, edit rng: random.Rng) -> Text? {
   }
 }
 
+// A move in a bout. In a break, it's a possible order, undo or next.
+fn random_line(season: Season, edit rng: random.Rng) -> Text {
+  if season.phase is :shopping and rng.chance(0.2) { return "undo" }
+
+  random_decision(season, edit rng) else "next"
+}
+
 // Uses every practice command, and returns all that was printed. A spar may be stopped or finished.
 fn practice_at_random(edit session: Session, seed: u64) -> List<Text> {
   var rng = random.new(seed), lines = List<Text>()
@@ -440,7 +455,7 @@ test "a season is the same, line for line, with practice before every move" (see
   var session = Session(seed, 1), plain = Session(seed, 1), rng = random.new(seed)
   while not plain.is_over() {
     _ = practice_at_random(edit session, rng.next())
-    line = random_decision(plain.season, edit rng) else "next"
+    line = random_line(plain.season, edit rng)
     expect session.answer("log") == plain.answer("log")
       and session.answer(line) == plain.answer(line)
   }
@@ -453,7 +468,7 @@ test "practice prints the same, whatever the rival holds and whatever will be dr
     season.rearrange_secrets(edit other.season, edit rng)
     choices = rng.next()
     expect practice_at_random(edit session, choices) == practice_at_random(edit other, choices)
-    _ = session.answer(random_decision(session.season, edit rng) else "next")
+    _ = session.answer(random_line(session.season, edit rng))
   }
 }
 
@@ -471,4 +486,94 @@ test "a spar's deal matches the next real one no more often than by chance" {
   }
 
   expect matches <= 4  // About one hand in 300 would.
+}
+
+test "undo is refused in a bout, with no order of yours, and with more words" {
+  var session = season_four(clashes: 0)
+  expect_refusal(edit session, "undo", "Finish the bout first. Play 1, 2 or 3.")
+
+  session = season_four(clashes: 8)
+  expect_refusal(edit session, "undo", "There's nothing to undo.")
+  expect session.season.decks.cards(:rival).has(:trip)
+  expect_refusal(edit session, "undo ram", "That's no command or card. Type help for the commands.")
+}
+
+test "undo puts a card back on offer, in its old place and at its old price" {
+  var session = season_four(clashes: 8)
+  the_break = session.answer("")
+  _ = session.answer("buy ram")
+  expect session.answer("undo") == ["You took back buy ram (1 fern).", ""] + the_break
+  expect the_break[1..].join("\n") == """
+    Your deck: nudge, jab, barge x2, hook, ram, sidestep x2, strut x2, bruise
+    You have 5 ferns. Dropping a card costs 2.
+      1 fern   hook      shove, force 2: 3 paces (learned)
+      1 fern   ram       shove, force 3: 2 paces (learned)
+      5 ferns  toss      shove, force 3: 3 paces, 2 hearts
+      1 fern   nudge     shove, force 1: 1 pace
+      4 ferns  trip      feint: the shove's force + 1 in paces
+    Type buy CARD, drop CARD or next.
+    """
+  expect session.answer("buy ram")[0] == "You bought a ram."
+  expect session.season.stalls.you.ferns == 4
+}
+
+test "undo brings a dropped card back, and try gives the figures that it did before" {
+  var session = season_four(clashes: 8)
+  figures = session.answer("try")
+  _ = session.answer("drop nudge")
+  expect session.answer("undo")[0] == "You took back drop nudge (2 ferns)."
+  expect session.answer("decks")[0]
+    == "Your 11 cards: nudge, jab, barge x2, hook, ram, sidestep x2, strut x2, bruise"
+  expect session.answer("try") == figures and figures.size == 1 + 13
+}
+
+test "undo takes orders back from the latest to the first, and skips one that was refused" {
+  var session = season_four(clashes: 8)
+  for line in ["buy hook", "buy ram", "drop jab"] { _ = session.answer(line) }
+  expect session.answer("buy toss") == ["You can't afford that. It costs 5 ferns."]
+  for (order, ferns) in [
+    ("drop jab (2 ferns)", 3),
+    ("buy ram (1 fern)", 4),
+    ("buy hook (1 fern)", 5),
+  ] {
+    expect session.answer("undo")[0] == "You took back {order}."
+    expect session.season.stalls.you.ferns == ferns
+  }
+
+  expect_refusal(edit session, "undo", "There's nothing to undo.")
+}
+
+test "undo is refused in a spar, and skips a plan that was only practiced" {
+  var session = season_four(clashes: 8)
+  for line in ["buy ram", "try buy hook", "spar drop jab"] { _ = session.answer(line) }
+  expect session.answer("undo") == ["Finish sparring first, or type stop."]
+  _ = session.answer("stop")
+  expect session.answer("undo")[0] == "You took back buy ram (1 fern)."
+}
+
+test "next makes a break's orders final" {
+  var session = season_four(clashes: 8)
+  for line in ["buy toss", "undo", "buy trip", "next"] { _ = session.answer(line) }
+  expect session.answer("decks")[0]
+    == "Your 12 cards: nudge, jab, barge x2, hook, ram, sidestep x2, trip, strut x2, bruise"
+
+  while session.season.phase is :fighting { _ = session.answer("1") }
+  expect session.season.stalls.you.ferns == 6
+  expect_refusal(edit session, "undo", "There's nothing to undo.")
+}
+
+test "the log and the report keep an order, and show its undo as the opposite one" {
+  var session = season_four(clashes: 8)
+  log = session.answer("log")
+  for line in ["buy ram", "drop bruise", "undo", "undo"] { _ = session.answer(line) }
+  expect session.answer("log")
+    == log + [
+      "Before bout 2: You bought a ram.",
+      "Before bout 2: You dropped a bruise.",
+      "Before bout 2: You bought a bruise.",
+      "Before bout 2: You dropped a ram.",
+    ]
+
+  rows = session.answer("quit").map(line => line.words().list().join(" "))
+  expect rows.has("ram 1 +1 -1 . . . 1") and rows.has("bruise 0 +1 -1 . . +1 1")
 }
