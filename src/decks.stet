@@ -100,6 +100,7 @@ pub fn Decks.play(edit self, slots: Both<Slot>) -> Both<Card> {
 
 pub fn Decks.purchase(edit self, side: Side, card: Card) {
   claim @first == old @first and @log == old @log + [:purchase(side, card)]
+  claim @piles.of(side).size() == (old @piles).of(side).size() + 1
 
   @piles.of(side).add(card)
   @log.push(:purchase(side, card))
@@ -108,6 +109,7 @@ pub fn Decks.purchase(edit self, side: Side, card: Card) {
 pub fn Decks.remove(edit self, side: Side, card: Card) {
   proved require @copies(side, card) > 0, @piles.of(side).size() > min_deck_size
   claim @first == old @first and @log == old @log + [:removal(side, card)]
+  claim @piles.of(side).size() == (old @piles).of(side).size() - 1
 
   @piles.of(side).remove(card)
   @log.push(:removal(side, card))

@@ -33,6 +33,13 @@ pub spec fn Order.change(self, side: Side) -> Change {
   }
 }
 
+// Whether this order turns the one deck into the other.
+spec fn Order.turns(self, before: Piles, after: Piles) -> Bool {
+  after.size() == before.size() + (if self is :buy(_) { 1 } else { -1 }) and every card: Card {
+    after.copies(card) == before.copies(card) + Int(self == :buy(card)) - Int(self == :drop(card))
+  }
+}
+
 // One side's ferns, and the cards that it may buy, once each, before the next bout.
 pub type Stall {
   pub readonly ferns: Size = 0,
@@ -132,6 +139,10 @@ pub fn Stall.place(edit self, edit decks: Decks, side: Side, order: Order) {
     }
   }
 
+  claim if succeeds {
+    order.turns((old decks).piles.of(side), decks.piles.of(side))
+  }
+
   // Nothing is free.
   claim if succeeds { @ferns < old @ferns }
 
@@ -150,10 +161,23 @@ pub fn Stall.place(edit self, edit decks: Decks, side: Side, order: Order) {
   }
 }
 
-// An order that went through, with the stall as it was just before.
-pub data Receipt { order: Order, stall: Stall }
+// An order that went through, with the stall and the deck as they were just before.
+pub data Receipt { order: Order, stall: Stall, deck: ProofOnly<Piles> }
 
 pub fn Receipt.price(self) -> Int { @stall.price(@order) }
+
+// Whether this stall's ferns and this deck's cards are those that the order left.
+spec fn Receipt.leaves(self, stall: Stall, deck: Piles) -> Bool {
+  stall.ferns == @stall.ferns - @price() and @order.turns(@deck, deck)
+}
+
+// Whether each order started from what the one before it left, and the last left this.
+pub spec fn lead_up_to(receipts: [Receipt], stall: Stall, deck: Piles) -> Bool {
+  last = receipts.last() else return true
+  last.leaves(stall, deck) and every at in 1..receipts.size {
+    receipts[at - 1].leaves(receipts[at].stall, receipts[at].deck)
+  }
+}
 
 // The deck that placing these orders in turn would leave. It fails with the first Refusal.
 pub fn Stall.deck_after(self, deck: [Card], plan: [Order]) -> List<Card> {

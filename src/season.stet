@@ -58,6 +58,9 @@ pub type Season {
   }
   // The report's winners are the real ones.
   claim every outcome in @outcomes { outcome.bout.verdict() == outcome.verdict }
+  // An order can only be taken back in its own break, and only from where it left you.
+  claim @phase is :shopping or @receipts.is_empty()
+  claim market.lead_up_to(@receipts, @stalls.you, @decks.piles.you)
   // The log would account for any deck at all, if it or the first cards could be rewritten.
   claim every method {
     @decks.first == old @decks.first and (old @decks.log).is_prefix_of(@decks.log)
@@ -105,6 +108,9 @@ pub fn Season.play(edit self, slot: Slot) -> Both<Card> {
   } else {
     @stalls == old @stalls
   }
+
+  // A break opens with nothing to undo, so the rival's orders can't be taken back.
+  claim @receipts.is_empty()
 
   // A side is bruised if it has just lost the bout, and only then.
   claim every side: Side {
@@ -161,6 +167,8 @@ fn add_bruises(edit decks: Decks, verdict: Verdict) {
 }
 
 fn Season.open_market(edit self) {
+  require @receipts.is_empty()
+
   stock = market.draw_stock(edit @stock_rng)
   @stalls.you.restock(stock, market.lessons_from(@bout, :you))
   @stalls.rival.restock(stock, market.lessons_from(@bout, :rival))
@@ -168,7 +176,7 @@ fn Season.open_market(edit self) {
 
 // The rival shops first, so you get to answer what it buys.
 fn Season.run_rivals_errands(edit self) {
-  require @phase is :shopping
+  require @phase is :shopping, @receipts.is_empty()
   claim rivals_plan(old self) returns _ and identical(rivals_plan(old self), (@errands, @rival_rng))
   claim @decks.first == old @decks.first
   claim @decks.log == old @decks.log + @errands.changes()
@@ -217,13 +225,43 @@ pub fn Season.order(edit self, order: Order) {
   claim @stalls.you.lessons == stall.lessons and @stalls.rival == (old @stalls).rival
   claim @phase is :shopping and @outcomes == old @outcomes
 
-  receipt = Receipt { order, stall: @stalls.you }
+  // It leaves one receipt, of just what you had before it.
+  claim if succeeds {
+    @receipts.last() is some(latest)
+      and identical(@receipts, old @receipts + [latest])
+      and latest.order == order
+      and latest.stall == stall
+      and identical(latest.deck, (old @decks).piles.you)
+  }
+
+  receipt = Receipt { order, stall: @stalls.you, deck: proof_only(@decks.piles.you) }
   @stalls.you.place(edit @decks, :you, order)
   @receipts.push(receipt)
 }
 
 // Takes back your latest order of this break that still stands, or returns none if there isn't one.
 pub fn Season.undo(edit self) -> Receipt? {
+  claim (result is none) == (old @receipts).is_empty()
+  claim if result is none { identical(self, old self) }
+  claim if result is some(undone) { identical(old @receipts, @receipts + [undone]) }
+
+  // You have just the ferns, offers and cards that you had before that order.
+  claim if result is some(undone) {
+    @stalls.you == undone.stall
+      and every card: Card { @decks.copies(:you, card) == undone.deck.copies(card) }
+  }
+
+  // You get back what you paid and no more, and the card's move is logged.
+  claim if result is some(undone) {
+    @stalls.you.ferns == (old @stalls).you.ferns + undone.price()
+      and @decks.log == old @decks.log + [undone.order.opposite().change(:you)]
+  }
+
+  // Nothing of the rival's changes, nor the score, nor the offers to come.
+  claim identical(@decks.piles.rival, (old @decks).piles.rival)
+  claim @stalls.rival == (old @stalls).rival
+  claim identical(self, Season { ..old self, decks: @decks, stalls: @stalls, receipts: @receipts })
+
   receipt = try @receipts.pop()
   @stalls.you = receipt.stall
 

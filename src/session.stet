@@ -69,8 +69,9 @@ pub fn Session.answer(edit self, line: Str) -> List<Text> {
     identical(@season, season_after(old @season, command))
   }
 
-  // Nothing is bought or dropped in your name unless you typed it, and you only quit by saying so.
+  // No order is placed or taken back for you unless you typed it, and you only quit by saying so.
   claim before Season.order(_, order) { commands.parse(line) == :order(order) }
+  claim before Season.undo(_) { commands.parse(line) == :undo }
   claim @has_quit == (commands.parse(line) == :quit)
 
   // You only spar by asking to, and you can always stop.
@@ -178,6 +179,8 @@ fn Session.prompt(self) -> List<Text> {
 fn Session.bout_opening(self) -> List<Text> { ["", screens.bout_heading(@season), ""] + @prompt() }
 
 fn Session.play(edit self, slot: Slot) -> List<Text> {
+  require @spar is not none or @season.phase is :fighting
+
   var spar = @spar.take() else return @play_for_real(slot)
   told = narration.tell_clash(spar.play(slot)) + [""]
   if spar.bout.verdict() is not none {
