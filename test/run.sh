@@ -39,3 +39,12 @@ test "$(sed -n '/^=== Bout 7/,$p' practiced)" = "$(sed -n '/^=== Bout 7/,$p' pla
   for command in try spar; do printf '%s' $command; yes ' buy ram' | head -n 1000000 | tr -d '\n'; echo; done
 } | "$PROGRAM" --seed 4 > huge
 test "$(grep -c "^That card isn't on offer" huge)" = 2
+
+# With undo, ferns no longer limit the orders in a break. A great many leave it just as it was.
+{
+  yes 1 | head -n 8
+  yes 'buy ram,drop bruise,undo,undo' | head -n 25000 | tr , '\n'
+} | "$PROGRAM" --seed 4 > undone
+test "$(grep -c '^You took back' undone)" = 50000
+grep -A 8 "^Basalt's deck:" undone > breaks
+test "$(head -n 9 breaks)" = "$(tail -n 9 breaks)"
