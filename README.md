@@ -64,6 +64,11 @@ Practice is free, and never changes the season.
 - Each side starts with none and gets five in each break. In every break, Basalt pays the price of each order that's logged for it. It never buys and drops the same card in one break. No order is free, and no bruise is on offer.
 - Your order goes through exactly when you have the ferns, and the card is on offer or, for a drop, is in your deck of more than ten. It changes only your deck, and takes just its price, from you. A drop costs two ferns, and a learned move two less than usual, but at least one.
 
+**Undo**
+- `undo` takes back your latest order that still stands, and changes nothing if there's none. Only an order of yours that went through in this break counts.
+- It leaves you just the cards and ferns that you had before that order, and the same offers, in the same places and at the same prices. You get back what you paid and no more, and the card's move is logged.
+- It never changes Basalt's deck, ferns or offers, or the score.
+
 **Practice**
 - No `odds`, `try`, `spar` or `stop`, and no line typed in a spar, changes anything in the season, including its luck to come. What a real move does to the season doesn't depend on any practice before it.
 - The cards that `odds` works from, the lines that `try` prints and the spar that's dealt are the same whatever Basalt really holds, however either real draw pile is ordered and however they'll be shuffled.
@@ -72,7 +77,7 @@ Practice is free, and never changes the season.
 - A plan that's accepted costs no more than you have, and buys only cards on offer, once each. Its deck is yours with exactly those purchases and drops.
 
 **Commands and the report**
-- Once a line has been read as a command, it plays your card once, places your order, starts the next bout or leaves the season as it was. So a refused command costs nothing. No order is placed for you unless you typed it, and no line but `quit` ends a season early.
+- Once a line has been read as a command, it plays your card once, places your order, takes one back, starts the next bout or leaves the season as it was. So a refused command costs nothing. No order is placed or taken back for you unless you typed it, and no line but `quit` ends a season early.
 - The game never hangs while answering a line, and never crashes there, unless memory runs out or one of the checks at run time below fails.
 - The figures worked out for each card in the report each count their own kind of change in the log, and lead from its first count to its count in the real deck.
 
@@ -83,6 +88,7 @@ Practice is free, and never changes the season.
 - The figures of `odds` and `try`, their rounding and their order, and that plans with the same deck get the same figure.
 - That a plan of several orders is accepted whenever typing them would be, which refusal it gets, and that a spar is dealt from the plan's deck.
 - That a spar's shuffles are fresh, and unrelated to the season's. Its screens, that it doesn't end early, and that a whole season prints the same lines with practice as without.
+- That `try` gives the same figures again after an `undo`.
 - Adding up the season's hearts and wins.
 - Reading a line as a command, and the printed text. That includes the report's tables and endings, the log's dates, `decks`, `cards`, and what `rules` says about clashes and lesson prices. No test reads the rest of `rules`, or the wording of `help`.
 - That a season can always be finished, which is tested with generated input.
