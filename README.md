@@ -51,9 +51,10 @@ Practice is free, and never changes the season.
 - A hand always has three cards. A bout starts with no discards, and they go back to the draw pile when drawing would leave fewer than two cards there, or the unplayed cards are all the same.
 
 **What Basalt knows**
-- Basalt plays the same card whatever is in your hand, however your draw pile is ordered and whichever card you reveal, as long as you own the same cards and have the same discards. The cards that it can't see always outnumber your hand by two or more, and are never all the same unless your whole deck is. It counts your deck and your discards, and has no memory of what came before a reshuffle.
-- After the same clashes, with the same log and discards, it also shops the same, whatever you still hold and however your draw pile is ordered.
-- Each of those two proofs is about one clash and any shopping after it, in which Basalt has the same hand and the same luck. That its own shuffles are independent of yours is only tested.
+- Basalt may count your deck and your discards. But the card that it plays doesn't depend on which of the other cards are in your hand, on their order in your draw pile, or on the card that you reveal.
+- Its shopping doesn't depend on what you still hold, or on your draw order.
+- Counting never gives your whole hand away, unless all your cards are the same: there are at least five cards that Basalt can't see, and they aren't all alike.
+- These proofs take one clash at a time, with any shopping after it. That Basalt's own deals and luck give it no hint of your cards is only tested.
 
 **Bouts**
 - A bout ends after eight clashes or at a lead of seven, and no sooner. The side that's ahead wins it and six hearts, and it's a draw only if the paces are level. The loser takes one bruise, or two for a rout.
@@ -66,20 +67,20 @@ Practice is free, and never changes the season.
 
 **Undo**
 - `undo` takes back your latest order that still stands, and changes nothing if there's none. Only an order of yours that went through in this break counts.
-- It leaves you just the cards and ferns that you had before that order, and the same offers, in the same places and at the same prices. You get back what you paid and no more, and the card's move is logged.
+- It leaves you just the cards and ferns that you had before that order, and the same offers, in the same places and at the same prices. You get back what you paid and no more, and the card's move is logged. Your later shuffles may differ from those that you'd have had.
 - It never changes Basalt's deck, ferns or offers, or the score.
 
 **Practice**
-- No `odds`, `try`, `spar` or `stop`, and no line typed in a spar, changes anything in the season, including its luck to come. What a real move does to the season doesn't depend on any practice before it.
-- The cards that `odds` works from, the lines that `try` prints and the spar that's dealt are the same whatever Basalt really holds, however either real draw pile is ordered and however they'll be shuffled.
+- No `odds`, `try`, `spar` or `stop`, and no line typed in a spar, changes anything in the season, including its luck to come, though `quit` still ends it. What a real move does to the season doesn't depend on any practice before it.
+- The cards that `odds` works from, the lines that `try` prints and the spar that's dealt don't depend on what Basalt really holds, or on either real draw order. Practice has its own luck, and that this gives no hint of the season's is only tested.
 - In each clash of a spar, Basalt plays the same card whatever you hold or reveal, on the same terms as in a real bout, and counting can't give your hand away unless all your cards are the same.
-- You only go from the season into a spar by asking for one in a break. A spar goes on no longer than a bout would, `stop` always ends it, and its clashes change its decks only by swaps.
+- You only go from the season into a spar by asking for one in a break. A spar never goes past its eighth clash or a lead of seven, `stop` always ends it, and its clashes change its decks only by swaps. That it plays the card that you typed is only tested.
 - A plan that's accepted costs no more than you have, and buys only cards on offer, once each. Its deck is yours with exactly those purchases and drops.
 
 **Commands and the report**
-- Once a line has been read as a command, it plays your card once, places your order, takes one back, starts the next bout or leaves the season as it was. So a refused command costs nothing. No order is placed or taken back for you unless you typed it, and no line but `quit` ends a season early.
-- The game never hangs while answering a line, and never crashes there, unless memory runs out or one of the checks at run time below fails.
-- The figures worked out for each card in the report each count their own kind of change in the log, and lead from its first count to its count in the real deck.
+- Outside a spar, a line that has been read as a command plays your card once, places your order, takes one back, starts the next bout or leaves the season as it was. So a refused command costs nothing. No order is placed or taken back for you unless you typed it, and no line but `quit` ends a season early.
+- The game never hangs while answering a line. Nor does it crash there, unless memory runs out or it's opening a break. That paying out a break's ferns and Basalt's shopping never crash is only tested.
+- For each card, the report's counts of purchases, drops, swaps and bruises match the log, and lead from the first deck to the present one.
 
 ## What's only tested
 - Which card beats which and by how much, that shuffles mix the cards, and that each card that's counted as unseen could be in the hand.
