@@ -337,12 +337,18 @@ test "a spar uses the plan's deck, and stop returns to the break as it was" {
     == ["Sparring over: paces 0-0, hearts 0-0. Nothing counts.", ""] + the_break
 }
 
-test "quitting a spar gives the real season's report" {
+test "quit leaves a spar, and a second quit gives the real season's report" {
   var session = season_four(clashes: 8), plain = copy session
-  for line in ["spar", "1"] { _ = session.answer(line) }
+  the_break = session.answer("")
+  for line in ["spar", "2"] { _ = session.answer(line) }
+  expect session.answer("quit")
+    == ["Sparring over: paces 0-0, hearts 3-0. Nothing counts.", ""] + the_break
+  expect not session.is_over() and the_break.has("You have 5 ferns. Dropping a card costs 2.")
+
   lines = session.answer("quit")
   expect session.is_over() and lines == plain.answer("quit")
   expect lines[4..6] == ["1     Basalt          1-4     3-12", ""]
+  expect lines.last() == "You wandered off before Magnolia could choose."
 }
 
 // Plays the first card until the spar is over, and returns all that was printed.
