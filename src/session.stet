@@ -64,6 +64,9 @@ pub fn Session.answer(edit self, line: Str) -> List<Text> {
     none => identical(self, old self)
   }
 
+  // Nor does any line in a spar end the season.
+  claim if old @spar is not none { not @is_over() }
+
   // What a real move does depends on the season alone, and so not on any practice before it.
   claim if old @spar is none and commands.parse(line) is some(command) {
     identical(@season, season_after(old @season, command))
