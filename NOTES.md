@@ -15,6 +15,7 @@
 9. Practice never gives away Basalt's real hand, or either real draw order.
 10. `undo` leaves me just the cards, ferns and offers that I had before that order, so I can never gain by it.
 11. `undo` never changes Basalt's deck or ferns, or the score.
+12. No line that I type in a spar changes or ends the season.
 
 ## Other rules
 - Both sides start with the same ten cards, and both decks are shuffled and dealt afresh for each bout.
@@ -29,12 +30,12 @@
 - A deck may be all copies of one card, such as ten bruises, though counting then gives its hand away.
 - Basalt shops first, and you see what it did. There's no shopping after the last bout.
 - If hearts and wins are both level, Magnolia chooses neither.
-- The end of the input is the same as `quit`: the report so far is printed, nobody is chosen, and the exit code is 0. Nothing is saved.
+- The end of the input ends the season, even in a spar, as `quit` does outside one: the report so far is printed, nobody is chosen, and the exit code is 0. Nothing is saved.
 - Commands ignore case and extra spaces. The same seed and the same lines give the same output, practice included.
 - The figures of `odds` and `try` have a sign and one decimal. Halves round away from zero, and what rounds to zero is `+0.0`.
 - `try` puts the highest printed figure first. Ties go to purchases before drops, and then by the order of `cards`.
 - Until you really place an order, take one back or type `next`, plans that lead to the same deck get the same figure, however often you ask or spar.
 - A plan's orders are checked in turn, as if you were placing them. The first that would be refused gives its usual refusal, and nothing is tried. A plan that can't be read is no command, even in a bout or a spar. A plan is printed in the order typed, in lower case.
 - Between bouts, `odds` answers as `1` does. In a real bout, `try` and `spar` answer as `next` does. Outside a spar, `stop` is refused.
-- Each spar is shuffled afresh, and its hearts start at 0. Its swaps last until it ends. In it, `odds` and `decks` show the copies, `log` and `quit` are about the real season, and `buy`, `drop`, `undo`, `next`, `try` and `spar` are refused.
+- Each spar is shuffled afresh, and its hearts start at 0. Its swaps last until it ends. In it, `odds` and `decks` show the copies, `log` is about the real season, `quit` is the same as `stop`, and `buy`, `drop`, `undo`, `next`, `try` and `spar` are refused.
 - A spar's last clash is followed by the ring, its score and the break, and `stop` by just the score and the break. The score includes the six hearts for a win, unless you stopped.

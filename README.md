@@ -24,7 +24,7 @@ In each clash you both reveal one of three cards. Type `1`, `2`, `3` or the card
 - Basalt counts your cards, and tries out each possible purchase or removal in 600 simulated bouts. It leaves out any that would undo one of its orders in the same break.
 - Magnolia chooses whoever has more hearts, or else more wins. The season report shows each bout, and how both decks changed.
 
-At any time, type `decks`, `log`, `cards`, `rules`, `help` or `quit`.
+At any time, type `decks`, `log`, `cards`, `rules`, `help` or `quit`, which ends the season unless you're sparring.
 
 ## Practicing
 Practice is free, and never changes the season.
@@ -40,7 +40,7 @@ Practice is free, and never changes the season.
 
 **`try PLAN`** tries several orders together, as in `try buy ram drop bruise`. It has to be a plan that you could really place, in that order.
 
-**`spar`** or **`spar PLAN`**, between bouts, lets you play a practice bout against Basalt by hand, with freshly shuffled copies of both decks, yours changed by the plan. It ends when a bout would, or when you type `stop`, and brings no bruises, ferns or lessons.
+**`spar`** or **`spar PLAN`**, between bouts, lets you play a practice bout against Basalt by hand, with freshly shuffled copies of both decks, yours changed by the plan. It ends when a bout would, or when you type `stop` or `quit`, and brings no bruises, ferns or lessons.
 
     Sparring over: paces 4-1, hearts 9-3. Nothing counts.
 
@@ -71,10 +71,10 @@ Practice is free, and never changes the season.
 - It never changes Basalt's deck, ferns or offers, or the score.
 
 **Practice**
-- No `odds`, `try`, `spar` or `stop`, and no line typed in a spar, changes anything in the season, including its luck to come, though `quit` still ends it. What a real move does to the season doesn't depend on any practice before it.
+- No `odds`, `try`, `spar` or `stop`, and no line typed in a spar, changes anything in the season, including its luck to come, or ends it. What a real move does to the season doesn't depend on any practice before it.
 - The cards that `odds` works from, the lines that `try` prints and the spar that's dealt don't depend on what Basalt really holds, or on either real draw order. Practice has its own luck, and that this gives no hint of the season's is only tested.
 - In each clash of a spar, Basalt plays the same card whatever you hold or reveal, on the same terms as in a real bout, and counting can't give your hand away unless all your cards are the same.
-- You only go from the season into a spar by asking for one in a break. A spar never goes past its eighth clash or a lead of seven, `stop` always ends it, and its clashes change its decks only by swaps. That it plays the card that you typed is only tested.
+- You only go from the season into a spar by asking for one in a break. A spar never goes past its eighth clash or a lead of seven, `stop` and `quit` always end it, and its clashes change its decks only by swaps. That it plays the card that you typed is only tested.
 - A plan that's accepted costs no more than you have, and buys only cards on offer, once each. Its deck is yours with exactly those purchases and drops.
 
 **Commands and the report**

@@ -34,7 +34,7 @@ pub const commands = """
   log               list every change to the decks
   cards             list every card and its price
   rules             explain the game
-  quit              end the season early, with its report
+  quit              end the season early, with its report; in a spar, the same as stop
   Practice is free: odds, try and spar never change the season.
   An empty line shows where things stand.
   """

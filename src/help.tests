@@ -61,3 +61,9 @@ test "the list of cards gives each one's price and what it wins" {
     bruise    does nothing
     """
 }
+
+test "help says what quit does in a spar" {
+  expect commands.lines().any(line => {
+    line.starts_with("quit ") and line.ends_with("in a spar, the same as stop")
+  })
+}

@@ -24,7 +24,9 @@ fn main() -> u8 {
   print(session.opening())
   while not session.is_over() {
     line = input.read_line() catch e { return io.report(2, "locked-horns: {e}") }
-    print(session.answer(if line is some(typed) { typed.utf8_lossy() } else { "quit" }))
+    print(
+      if line is some(typed) { session.answer(typed.utf8_lossy()) } else { session.end_season() }
+    )
   }
 
   0

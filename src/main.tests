@@ -14,7 +14,7 @@ test "it answers each line as it arrives, until you quit" with scenarios {
   })
 }
 
-test "the end of the input is the same as quit" with scenarios {
+test "outside a spar, the end of the input is the same as quit" with scenarios {
   with_game(() => {
     expect run_command("--seed 5", input: "1\n2")
       == run_command("--seed 5", input: "1\n2\nquit\n3\n")
@@ -23,9 +23,9 @@ test "the end of the input is the same as quit" with scenarios {
 
 test "the end of the input in a spar gives the real season's report" with scenarios {
   with_game(() => {
-    in_a_spar = "1\n".repeat(8) + "spar\n1\n"
-    ended = run_command("--seed 4", input: in_a_spar)
-    expect ended == run_command("--seed 4", input: in_a_spar + "quit\n") and ended.exit_code == 0
+    ended = run_command("--seed 4", input: "1\n".repeat(8) + "spar\n2\n")
+    expect ended.exit_code == 0 and not ended.stdout.contains("Sparring over")
+    expect ended.stdout.contains("Sparring. Play 1, 2 or 3, or type stop.\n\n=== Season report ===")
     expect ended.stdout.ends_with(
       "Hearts: you 3, Basalt 12\nYou wandered off before Magnolia could choose.\n"
     )

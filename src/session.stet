@@ -75,11 +75,11 @@ pub fn Session.answer(edit self, line: Str) -> List<Text> {
   // No order is placed or taken back for you unless you typed it, and you only quit by saying so.
   claim before Season.order(_, order) { commands.parse(line) == :order(order) }
   claim before Season.undo(_) { commands.parse(line) == :undo }
-  claim @has_quit == (commands.parse(line) == :quit)
+  claim @has_quit == (commands.parse(line) == :quit and old @spar is none)
 
   // You only spar by asking to, and you can always stop.
   claim if old @spar is none and @spar is not none { commands.parse(line) is some(:spar(_)) }
-  claim if commands.parse(line) == :stop { @spar is none }
+  claim if commands.parse(line) is some(:stop | :quit) { @spar is none }
 
   command =
     commands.parse(line) else return ["That's no command or card. Type help for the commands."]
@@ -117,11 +117,16 @@ pub fn Session.answer(edit self, line: Str) -> List<Text> {
     :cards => help.card_list()
     :rules => [help.rules()]
     :help => [help.commands]
-    :quit => {
-      @has_quit = true
-      report.season_report(@season)
-    }
+    :quit => if is_sparring { @stop_spar() } else { @end_season() }
   }
+}
+
+// Ends the season early, even from a spar, and returns its report.
+pub fn Session.end_season(edit self) -> List<Text> {
+  claim @is_over()
+
+  @has_quit = true
+  report.season_report(@season)
 }
 
 spec fn is_carried_out(command: Command, before: Season, after: Season) -> Bool {

@@ -373,8 +373,11 @@ test "a spar's screens and its score follow the cards that were played in it" {
       expect session.answer("decks") == screens.deck_lists(before.decks, shows_discards: true)
       expect session.answer("flare") == ["There's no flare in your hand."]
 
-      var stopped = copy session
-      expect stopped.answer("stop") == [spar_score(score.paces, score.hearts), ""] + the_break
+      for line in ["stop", "quit"] {
+        var stopped = copy session
+        expect stopped.answer(line) == [spar_score(score.paces, score.hearts), ""] + the_break
+        expect stopped.answer("") == the_break
+      }
 
       var after = copy before
       played = after.play(0)
