@@ -188,12 +188,15 @@ test "whatever is typed along the way, the season can be finished" (
   expect session.is_over()
 }
 
-// Season 4 as the built game plays it, after this many clashes. The first break comes after eight.
-fn season_four(clashes: Int) -> Session {
-  var session = Session(4, practice.full_effort)
+// A season as the built game plays it, after this many clashes.
+fn real_session(seed: u64, clashes: Int) -> Session {
+  var session = Session(seed, practice.full_effort)
   for _ in 0..clashes { _ = session.answer("1") }
   session
 }
+
+// Its first break comes after eight clashes.
+fn season_four(clashes: Int) -> Session { real_session(4, clashes) }
 
 test "odds sets each card in your hand against those that the rival may hold" {
   var session = season_four(clashes: 0)
@@ -242,6 +245,22 @@ test "try lists each order that you could place, with the best first" {
 
   _ = session.answer("buy toss")
   expect session.answer("try") == ["There's nothing to try."]
+}
+
+test "two seasons that reach the same decks get about the same figures" {
+  var session = real_session(each(71, 54), clashes: 8)
+  lines = session.answer("try")
+  gains = Map.of(lines[1..].map(line => read_tryout(line)), ((gain, order)) => (order, gain))
+  expect 0.9 <= gains["drop bruise (2 ferns)"] <= 1.9
+  expect 0.1 <= gains["drop strut (2 ferns)"] <= 1.1
+  expect lines.has(session.answer("try drop bruise")[1])
+}
+
+test "the rival shops by 600 imagined bouts" {
+  var session = season_four(clashes: 7)
+  lines = session.answer("1")
+  expect lines.has("Basalt tried out 8 changes in 600 imagined bouts each, and")
+  expect lines.has("  bought a trip (1.7 hearts a bout better)")
 }
 
 test "try gives a plan one line, with its orders and their total price" {
