@@ -256,6 +256,33 @@ test "two seasons that reach the same decks get about the same figures" {
   expect lines.has(session.answer("try drop bruise")[1])
 }
 
+// Luck can move a figure by any amount, so the seeds are fixed and the test counts the misses.
+test "in any break, other luck seldom moves an order's figure by more than 0.3" {
+  set_time_limit(120s)
+  var misses = 0
+  for seed in 0..3 {
+    var session = real_session(u64(seed), clashes: 0), rng = random.new(seed)
+    for bouts in 1..=6 {
+      play_to_break(edit session, bouts)
+      orders = session.season.stalls.you.possible_orders(session.season.decks.cards(:you))
+      plan = rng.sample(orders, 1)
+      (one, _) = read_tryout(session.try_plan(plan)[1])
+      session.tryout_seed = rng.next()
+      (other, _) = read_tryout(session.try_plan(plan)[1])
+      if (10.0 * (one - other)).round().abs() > 3.0 { misses += 1 }
+    }
+  }
+
+  expect misses <= 2
+}
+
+// Always plays the first card and orders nothing, until this many bouts have ended.
+fn play_to_break(edit session: Session, bouts: Int) {
+  while session.season.outcomes.size < bouts {
+    _ = session.answer(if session.season.phase is :fighting { "1" } else { "next" })
+  }
+}
+
 test "the rival shops by 600 imagined bouts" {
   var session = season_four(clashes: 7)
   lines = session.answer("1")
@@ -301,10 +328,7 @@ test "a plan gets the refusal of its first order that can't be placed" {
 
 test "a plan is checked and priced as if its orders were typed one by one" (seed: u64) {
   var session = Session(seed, 1), rng = random.new(seed)
-  bouts = 1 + rng.below(6)
-  while session.season.outcomes.size < bouts {
-    _ = session.answer(if session.season.phase is :fighting { "1" } else { "next" })
-  }
+  play_to_break(edit session, 1 + rng.below(6))
 
   var real = copy session, plan = ""
   loop {
