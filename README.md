@@ -33,12 +33,12 @@ Practice is free, and never changes the season.
 
       1  hook: lands on 4 of 10, locks with 3, +0.6 paces, +0.0 hearts
 
-**`try`**, between bouts, tries each order that you could place now, in 600 imagined bouts against Basalt's present deck, and lists the best first. It scores them as Basalt does its own, so a bruise counts as a heart and a half, and a swap as half a heart for each fern of difference in price.
+**`try`**, between bouts, tries each order that you could place now, in 6,000 imagined bouts against Basalt's present deck, and lists the best first. That's ten times as many as Basalt imagines, and takes a second or two. Figures within about 0.3 of each other are too close to call. It scores the bouts as Basalt does its own, so a bruise counts as a heart and a half, and a swap as half a heart for each fern of difference in price.
 
     Hearts a bout better than your deck as it is:
       +1.7  buy trip (4 ferns)
 
-**`try PLAN`** tries several orders together, as in `try buy ram drop bruise`. It has to be a plan that you could really place, in that order.
+**`try PLAN`** tries several orders together, as in `try buy ram drop bruise`, in as many bouts. It has to be a plan that you could really place, in that order.
 
 **`spar`** or **`spar PLAN`**, between bouts, lets you play a practice bout against Basalt by hand, with freshly shuffled copies of both decks, yours changed by the plan. It ends when a bout would, or when you type `stop` or `quit`, and brings no bruises, ferns or lessons.
 

@@ -26,7 +26,7 @@ test "halves round away from zero, and what rounds to zero has a plus" {
 }
 
 test "a figure matches one that's worked out in whole numbers" {
-  count = each(5, 8, 12, 20, 40, 600)
+  count = each(5, 8, 12, 20, 40, 600, 6000)
   for halves in -40 * count..=40 * count {
     tenths = (10 * halves.abs() + count) / (2 * count)
     sign = if halves < 0 and tenths > 0 { "-" } else { "+" }

@@ -3,9 +3,9 @@ import ./bout { hearts_for_a_win, max_clashes, ring_radius }
 import ./cards { Card }
 import ./market { drop_price, income, lesson_discount, smallest_deck }
 import ./narration { mate, rival }
-import ./practice { full_effort }
 import ./screens
 import ./season { bouts_in_a_season }
+import ./tryouts
 
 pub fn welcome(seed: u64) -> Text {
   """
@@ -25,7 +25,7 @@ pub const commands = """
   undo              take back your latest order of this break, and get its ferns back
   next              start the next bout
   odds              in a bout, set each of your cards against those that {rival} may hold
-  try               between bouts, try each order that you could place, in {full_effort} imagined bouts
+  try               between bouts, try each order that you could place, in {tryouts.full_effort.with_commas()} imagined bouts
   try PLAN          try several orders together, as in try buy ram drop bruise
   spar              between bouts, play a practice bout, in which nothing counts
   spar PLAN         spar with your deck as those orders would leave it
@@ -36,6 +36,7 @@ pub const commands = """
   rules             explain the game
   quit              end the season early, with its report; in a spar, the same as stop
   Practice is free: odds, try and spar never change the season.
+  Figures of try within about 0.3 of each other are too close to call.
   An empty line shows where things stand.
   """
 

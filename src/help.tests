@@ -67,3 +67,8 @@ test "help says what quit does in a spar" {
     line.starts_with("quit ") and line.ends_with("in a spar, the same as stop")
   })
 }
+
+test "help says how many bouts try imagines, and how far to trust its figures" {
+  expect commands.contains("in 6,000 imagined bouts")
+  expect commands.contains("within about 0.3 of each other are too close to call")
+}

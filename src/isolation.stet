@@ -6,13 +6,13 @@ part of session
 // hand, either real draw order or the season's luck to come.
 spec fn look_alike(a: Session, b: Session) -> Bool {
   a.season.bout == b.season.bout
-    and a.season.effort == b.season.effort
     and a.season.stalls.you == b.season.stalls.you
     and a.season.decks.first == b.season.decks.first
     and a.season.decks.log == b.season.decks.log
     and a.season.decks.piles.you.hand == b.season.decks.piles.you.hand
     and a.season.decks.piles.rival.discards == b.season.decks.piles.rival.discards
     and a.tryout_seed == b.tryout_seed
+    and a.tryout_effort == b.tryout_effort
     and identical(a.spar_rng, b.spar_rng)
     and identical(a.spar, b.spar)
 }

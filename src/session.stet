@@ -24,19 +24,25 @@ pub type Session {
   has_quit: Bool = false,
   // Every deck is tried with the same luck, so asking again gives the same figure.
   tryout_seed: u64,
+  tryout_effort: Effort,
   spar_rng: random.Rng,
   spar: Spar? = none,
 }
   // You only spar in a break, and a spar ends when a bout would.
   claim if @spar is some(spar) { @season.phase is :shopping and spar.bout.verdict() is none }
 
-pub fn Session.new(seed: u64, effort: Effort) -> Session {
+pub fn Session.new(
+  seed: u64,
+  rival_effort: Effort,
+  tryout_effort: Effort = tryouts.full_effort,
+) -> Session {
   // The season has the seed's first three streams. Sharing one would replay its luck in practice.
   var practice_rng = random.stream(seed, 3)
   Session {
-    season: Season(seed, effort),
+    season: Season(seed, rival_effort),
     seed,
     tryout_seed: practice_rng.next(),
+    tryout_effort,
     spar_rng: random.new(practice_rng.next()),
   }
 }
@@ -227,7 +233,7 @@ fn Session.undo(edit self) -> List<Text> {
 
 fn Session.try_each(self) -> List<Text> {
   screens.tryout_results(
-    tryouts.of_each_order(@season.stalls.you, @season.decks.lists(), @season.effort, @tryout_seed)
+    tryouts.of_each_order(@season.stalls.you, @season.decks.lists(), @tryout_effort, @tryout_seed)
   )
 }
 
@@ -236,7 +242,7 @@ fn Session.try_plan(self, plan: [Order]) -> List<Text> {
     plan,
     @season.stalls.you,
     @season.decks.lists(),
-    @season.effort,
+    @tryout_effort,
     @tryout_seed,
   ) catch refusal {
     return [explain(refusal)]

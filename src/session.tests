@@ -63,7 +63,7 @@ test "help, rules and cards each print their own page" {
 
 // Types each of these lines, which are separated by commas.
 fn session_after(lines: Str) -> Session {
-  var session = Session(1, 20)
+  var session = Session(1, 20, tryout_effort: 20)
   for line in lines.split(',') { _ = session.answer(line) }
   session
 }
@@ -176,7 +176,7 @@ test "whatever is typed along the way, the season can be finished" (
   seed: u64,
   inputs: List<Input>,
 ) {
-  var session = Session(seed, 2)
+  var session = Session(seed, 2, tryout_effort: 2)
   for turn in 0..7 * 9 {
     extra = if inputs.is_empty() { "" } else { inputs[turn % inputs.size].line() }
     if not session.is_over() { _ = session.answer(extra) }
@@ -327,7 +327,7 @@ test "a plan gets the refusal of its first order that can't be placed" {
 }
 
 test "a plan is checked and priced as if its orders were typed one by one" (seed: u64) {
-  var session = Session(seed, 1), rng = random.new(seed)
+  var session = Session(seed, 1, tryout_effort: 1), rng = random.new(seed)
   play_to_break(edit session, 1 + rng.below(6))
 
   var real = copy session, plan = ""
@@ -504,7 +504,7 @@ fn practice_at_random(edit session: Session, seed: u64) -> List<Text> {
 }
 
 test "a season is the same, line for line, with practice before every move" (seed: u64) {
-  var session = Session(seed, 1), plain = Session(seed, 1), rng = random.new(seed)
+  var session = Session(seed, 1, tryout_effort: 1), plain = Session(seed, 1), rng = random.new(seed)
   while not plain.is_over() {
     _ = practice_at_random(edit session, rng.next())
     line = random_line(plain.season, edit rng)
@@ -514,7 +514,7 @@ test "a season is the same, line for line, with practice before every move" (see
 }
 
 test "practice prints the same, whatever the rival holds and whatever will be drawn" (seed: u64) {
-  var session = Session(seed, 1), rng = random.new(seed)
+  var session = Session(seed, 1, tryout_effort: 1), rng = random.new(seed)
   while not session.is_over() {
     var other = copy session
     season.rearrange_secrets(edit other.season, edit rng)

@@ -6,6 +6,10 @@ import ./market { Order, Stall }
 import ./practice { Effort }
 import ./sides { Both }
 
+// How many bouts to simulate for each deck. With as few as the computer uses, luck would move a
+// figure by more than most orders differ.
+pub const full_effort = 6000
+
 // Some orders, their total price, and how many more hearts a bout they were worth than none.
 pub data Tryout { plan: List<Order>, price: Int, gain: Figure }
 
