@@ -614,6 +614,20 @@ test "next makes a break's orders final" {
   expect_refusal(edit session, "undo", "There's nothing to undo.")
 }
 
+test "the next hand is the one that you'd have had without the orders that you took back" {
+  var session = season_four(clashes: 8)
+  (lines, hand) = each(
+    ("next", "barge ram barge"),
+    ("buy ram,undo,next", "barge ram barge"),
+    ("drop bruise,undo,next", "barge ram barge"),
+    ("buy trip,next", "sidestep strut hook"),
+    ("buy trip,buy ram,undo,next", "sidestep strut hook"),
+    ("drop nudge,buy hook,undo,undo,buy trip,next", "sidestep strut hook"),
+  )
+  for line in lines.split(',') { _ = session.answer(line) }
+  expect session.view().hand.map(card => card.name).join(" ") == hand
+}
+
 test "the log and the report keep an order, and show its undo as the opposite one" {
   var session = season_four(clashes: 8)
   log = session.answer("log")
