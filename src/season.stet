@@ -245,10 +245,9 @@ pub fn Season.undo(edit self) -> Receipt? {
   claim if result is none { identical(self, old self) }
   claim if result is some(undone) { identical(old @receipts, @receipts + [undone]) }
 
-  // You have just the ferns, offers and cards that you had before that order.
+  // You have just the ferns, offers, cards and shuffles to come that you had before that order.
   claim if result is some(undone) {
-    @stalls.you == undone.stall
-      and every card: Card { @decks.copies(:you, card) == undone.deck.copies(card) }
+    @stalls.you == undone.stall and identical(@decks.piles.you, undone.deck)
   }
 
   // You get back what you paid and no more, and the card's move is logged.

@@ -628,6 +628,32 @@ test "the next hand is the one that you'd have had without the orders that you t
   expect session.view().hand.map(card => card.name).join(" ") == hand
 }
 
+// In a break, mixes some orders and undos, until each of those orders has been taken back.
+fn slip_at_random(edit session: Session, edit rng: random.Rng) {
+  while session.season.phase is :shopping
+      and random_decision(session.season, edit rng) is some(order) {
+    _ = session.answer(order)
+    if rng.chance(0.4) { slip_at_random(edit session, edit rng) }
+    _ = session.answer("undo")
+  }
+}
+
+test "orders that were taken back change no later deal, offer or choice of the rival's" (
+  seed: u64,
+) {
+  var session = Session(seed, 1), plain = Session(seed, 1), rng = random.new(seed)
+  while not plain.is_over() {
+    slip_at_random(edit session, edit rng)
+    expect session.answer("") == plain.answer("")
+
+    line = random_line(plain.season, edit rng)
+    _ = session.answer(line)
+    _ = plain.answer(line)
+    expect session.season.bout == plain.season.bout
+    expect session.season.errands == plain.season.errands
+  }
+}
+
 test "the log and the report keep an order, and show its undo as the opposite one" {
   var session = season_four(clashes: 8)
   log = session.answer("log")
