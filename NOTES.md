@@ -13,7 +13,7 @@
 7. I always have a full hand to play from, and the season ends with a report that matches both decks.
 8. Practice (`odds`, `try` and `spar`) never changes the season. With it or without it, the same real moves give the same deals, offers, choices by Basalt, log and report.
 9. Practice never gives away Basalt's real hand, or either real draw order.
-10. `undo` leaves me just the cards, ferns and offers that I had before that order, so I can never gain by it.
+10. `undo` leaves me just the cards, ferns and offers that I had before that order, so I can never gain by it. Every later deal, shuffle, offer and choice by Basalt is what it would have been had I never placed the order.
 11. `undo` never changes Basalt's deck or ferns, or the score.
 12. No line that I type in a spar changes or ends the season.
 

@@ -115,6 +115,20 @@ pub fn Decks.remove(edit self, side: Side, card: Card) {
   @log.push(:removal(side, card))
 }
 
+// Puts back a side's earlier piles, with the shuffles that were to come. They must differ from the
+// present ones by just this change, which is logged.
+pub fn Decks.restore(edit self, side: Side, take earlier: Piles, change: Change) {
+  proved require every card: Card {
+    earlier.copies(card) == @copies(side, card) + change.gain(side, card)
+      and change.gain(side.other(), card) == 0
+  }
+
+  claim @first == old @first and @log == old @log + [change]
+
+  @piles.of(side) = earlier
+  @log.push(change)
+}
+
 pub fn Decks.bruise(edit self, side: Side) {
   claim @first == old @first and @log == old @log + [:bruise(side)]
 

@@ -26,7 +26,7 @@ pub fn Order.opposite(self) -> Order {
 }
 
 // The log's entry for this order, when this side places it.
-pub spec fn Order.change(self, side: Side) -> Change {
+pub fn Order.change(self, side: Side) -> Change {
   match self {
     :buy(card) => :purchase(side, card)
     :drop(card) => :removal(side, card)
@@ -162,7 +162,7 @@ pub fn Stall.place(edit self, edit decks: Decks, side: Side, order: Order) {
 }
 
 // An order that went through, with the stall and the deck as they were just before.
-pub data Receipt { order: Order, stall: Stall, deck: ProofOnly<Piles> }
+pub data Receipt { order: Order, stall: Stall, deck: Piles }
 
 pub fn Receipt.price(self) -> Int { @stall.price(@order) }
 

@@ -234,7 +234,7 @@ pub fn Season.order(edit self, order: Order) {
       and identical(latest.deck, (old @decks).piles.you)
   }
 
-  receipt = Receipt { order, stall: @stalls.you, deck: proof_only(@decks.piles.you) }
+  receipt = Receipt { order, stall: @stalls.you, deck: @decks.piles.you }
   @stalls.you.place(edit @decks, :you, order)
   @receipts.push(receipt)
 }
@@ -265,11 +265,7 @@ pub fn Season.undo(edit self) -> Receipt? {
   @stalls.you = receipt.stall
 
   // The log is never rewritten, so the card moves by a removal or a purchase of its own.
-  match receipt.order {
-    :buy(card) => @decks.remove(:you, card)
-    :drop(card) => @decks.purchase(:you, card)
-  }
-
+  @decks.restore(:you, receipt.deck, receipt.order.opposite().change(:you))
   receipt
 }
 

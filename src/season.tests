@@ -39,6 +39,7 @@ pub fn play_out(edit season: Season, decisions: [Decision], inspect: fn(Season, 
 // Changes all that you mustn't know, and nothing that you can see.
 pub fn rearrange_secrets(edit season: Season, edit rng: random.Rng) {
   decks.rearrange_secrets(edit season.decks, edit rng)
+  for edit receipt in season.receipts { piles.rearrange_draw(edit receipt.deck, edit rng) }
   season.stock_rng = random.new(rng.next())
   season.rival_rng = random.new(rng.next())
 }
