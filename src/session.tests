@@ -654,18 +654,26 @@ test "orders that were taken back change no later deal, offer or choice of the r
   }
 }
 
-test "the log and the report keep an order, and show its undo as the opposite one" {
+test "the log says which orders you took back, and the report only counts the others" {
   var session = season_four(clashes: 8)
   log = session.answer("log")
-  for line in ["buy ram", "drop bruise", "undo", "undo"] { _ = session.answer(line) }
+  for line in "drop bruise,undo,buy toss,undo,buy ram,drop ram,next".split(',') {
+    _ = session.answer(line)
+  }
+
+  expect log.last() == "Before bout 2: Basalt bought a trip."
   expect session.answer("log")
     == log + [
-      "Before bout 2: You bought a ram.",
       "Before bout 2: You dropped a bruise.",
-      "Before bout 2: You bought a bruise.",
+      "Before bout 2: You took back drop bruise.",
+      "Before bout 2: You bought a toss.",
+      "Before bout 2: You took back buy toss.",
+      "Before bout 2: You bought a ram.",
       "Before bout 2: You dropped a ram.",
     ]
 
-  rows = session.answer("quit").map(line => line.words().list().join(" "))
-  expect rows.has("ram 1 +1 -1 . . . 1") and rows.has("bruise 0 +1 -1 . . +1 1")
+  rows = session.answer("quit")
+  expect rows.has("  ram                1       +1       -1        .        .        .        1")
+  expect rows.has("  bruise             0        .        .        .        .       +1        1")
+  expect not rows.any(row => row.contains("toss"))
 }
