@@ -628,29 +628,47 @@ test "the next hand is the one that you'd have had without the orders that you t
   expect session.view().hand.map(card => card.name).join(" ") == hand
 }
 
-// In a break, mixes some orders and undos, until each of those orders has been taken back.
-fn slip_at_random(edit session: Session, edit rng: random.Rng) {
-  while session.season.phase is :shopping
-      and random_decision(session.season, edit rng) is some(order) {
-    _ = session.answer(order)
-    if rng.chance(0.4) { slip_at_random(edit session, edit rng) }
-    _ = session.answer("undo")
+test "after an order and its undo, the rest of the season and its report are the same" {
+  var session = season_four(clashes: 8), plain = copy session
+  for line in [each("buy ram", "drop bruise"), "undo"] { _ = session.answer(line) }
+  while not plain.is_over() {
+    line = if plain.season.phase is :fighting { "1" } else { "next" }
+    expect session.answer(line) == plain.answer(line)
   }
 }
 
-test "orders that were taken back change no later deal, offer or choice of the rival's" (
-  seed: u64,
-) {
+// In a break, mixes some orders and undos, until each of those orders has been taken back. Returns
+// the lines that this should add to the log.
+fn slip_at_random(edit session: Session, edit rng: random.Rng) -> List<Text> {
+  if session.season.phase is not :shopping { return [] }
+
+  date = "Before bout {session.season.outcomes.size + 1}"
+  var logged = List<Text>()
+  while random_decision(session.season, edit rng) is some(order) {
+    logged.push("{date}: {session.answer(order)[0]}")
+    if rng.chance(0.4) { logged += slip_at_random(edit session, edit rng) }
+    _ = session.answer("undo")
+    logged.push("{date}: You took back {order}.")
+  }
+
+  logged
+}
+
+test "an order that was taken back leaves no trace but its two lines in the log" (seed: u64) {
   var session = Session(seed, 1), plain = Session(seed, 1), rng = random.new(seed)
+  var diary = List<Text>()
   while not plain.is_over() {
-    slip_at_random(edit session, edit rng)
+    diary += slip_at_random(edit session, edit rng)
     expect session.answer("") == plain.answer("")
 
-    line = random_line(plain.season, edit rng)
-    _ = session.answer(line)
-    _ = plain.answer(line)
+    changes_before = plain.season.decks.log.size
+    line = random_decision(plain.season, edit rng) else "next"
+    expect session.answer(line) == plain.answer(line)  // The last answer has the report.
     expect session.season.bout == plain.season.bout
     expect session.season.errands == plain.season.errands
+
+    diary += report.log(plain.season)[changes_before..plain.season.decks.log.size]
+    if not diary.is_empty() { expect report.log(session.season) == diary }
   }
 }
 
