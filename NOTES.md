@@ -1,10 +1,10 @@
 # Notes
 
 ## Open questions
-- How should `log` and the report show an order that was taken back? The ticket doesn't say. Rule 1 allows only four kinds of change, and the log is only ever added to, so the order stays and `undo` is logged as its opposite. Taking back `drop bruise` therefore reads `You bought a bruise.` Erasing the order, or a fifth kind of entry, would need one of those rules changed.
+None.
 
 ## Rules that must always hold
-1. A card enters or leaves my deck only through a purchase, a removal, a swap or a bruise, and each of those is in the log.
+1. A card enters or leaves my deck only through a purchase, a removal, a swap or a bruise, and each of those is in the log, which is only ever added to. The same goes for Basalt's. An `undo` is logged as the opposite purchase or removal.
 2. Shuffling never loses or duplicates one of my cards.
 3. The computer may count my cards, but it never knows my hand, my draw order or the move that I'm about to reveal, unless all my cards are the same. That holds when we spar, too.
 4. Equal shoves always lock horns and swap owners, and nothing else does. A clash treats both of us alike.
@@ -16,6 +16,7 @@
 10. `undo` leaves me just the cards, ferns and offers that I had before that order, so I can never gain by it. Every later deal, shuffle, offer and choice by Basalt is what it would have been had I never placed the order.
 11. `undo` never changes Basalt's deck or ferns, or the score.
 12. No line that I type in a spar changes or ends the season.
+13. An order that I took back leaves no trace in the season or its report, but for its two lines in the log.
 
 ## Other rules
 - Both sides start with the same ten cards, and both decks are shuffled and dealt afresh for each bout.
@@ -26,7 +27,7 @@
 - When moves of the same price could be learned, those that `cards` lists first are.
 - Each offer can be bought once by each side, not counting a purchase that was taken back, and lasts for one break. A learned move costs at least one fern. Bruises can't be bought or learned.
 - Dropping any card costs two ferns, and is refused if the deck would have fewer than ten cards. Unspent ferns are kept.
-- In the log and the report, taking back a purchase counts as a drop, and taking back a drop as a purchase, even of a bruise. The order itself still counts there too.
+- A card that you only bought and took back has no row in the report. One that you really bought and really dropped counts under both.
 - A deck may be all copies of one card, such as ten bruises, though counting then gives its hand away.
 - Basalt shops first, and you see what it did. There's no shopping after the last bout.
 - If hearts and wins are both level, Magnolia chooses neither.

@@ -20,7 +20,7 @@ In each clash you both reveal one of three cards. Type `1`, `2`, `3` or the card
 - Shoves of equal force lock horns and swap owners for good, so meet Basalt's best with your worst.
 - Whoever is ahead in paces after eight clashes wins the bout and six hearts, and the loser's deck gains a useless bruise. A lead of seven wins at once, and leaves two bruises.
 - Between bouts you each get five ferns, to spend with `buy CARD` and `drop CARD` before you type `next`. Three cards are on offer to both of you. You each also learn the two dearest moves that the other just played, and may buy those for two ferns less, but at least one.
-- Between bouts, `undo` takes back your latest order, and leaves you the cards, ferns and offers that you had before it. Every later deal is what it would have been without that order. Type `undo` again for the order before that. `next` makes a break's orders final. The log and the report keep an order that you took back, and show its `undo` as the opposite order: a drop for a purchase, and a purchase for a drop.
+- Between bouts, `undo` takes back your latest order, and leaves you the cards, ferns and offers that you had before it. Every later deal is what it would have been without that order. Type `undo` again for the order before that. `next` makes a break's orders final. The log keeps an order that you took back, and adds a line such as `You took back buy ram.` The report counts neither.
 - Basalt counts your cards, and tries out each possible purchase or removal in 600 simulated bouts. It leaves out any that would undo one of its orders in the same break.
 - Magnolia chooses whoever has more hearts, or else more wins. The season report shows each bout, and how both decks changed.
 

@@ -5,7 +5,7 @@ import ./sides { Side }
 
 pub data Account {
   first: Int,
-  bought: Int = 0,
+  bought: Int = 0,  // These two leave out the orders that were taken back, and their undos.
   dropped: Int = 0,
   taken: Int = 0,  // These two are swaps.
   given: Int = 0,
@@ -17,8 +17,9 @@ spec fn Account.net_change(self) -> Int { @bought - @dropped + @taken - @given +
 
 // Whether each figure counts its own kind of change.
 spec fn Account.tallies(self, log: [Change], side: Side, card: Card) -> Bool {
-  @bought == log.count_of(:purchase(side, card))
-    and @dropped == log.count_of(:removal(side, card))
+  @bought == log.count_of(:purchase(side, card, :order)) - log.count_of(:removal(side, card, :undo))
+    and @dropped
+      == log.count_of(:removal(side, card, :order)) - log.count_of(:purchase(side, card, :undo))
     and @taken == log.count(change => change is :swap(given) and given.of(side.other()) == card)
     and @given == log.count(change => change is :swap(given) and given.of(side) == card)
     and @bruised == if card == :bruise { log.count_of(:bruise(side)) } else { 0 }
@@ -43,8 +44,18 @@ pub fn Account.new(decks: Decks, side: Side, card: Card) -> Account {
     invariant account.tallies(decks.log[..at], side, card)
 
     match change {
-      :purchase(buyer, bought) => if buyer == side and bought == card { account.bought += 1 }
-      :removal(owner, removed) => if owner == side and removed == card { account.dropped += 1 }
+      :purchase(buyer, bought, :order) => if buyer == side and bought == card {
+        account.bought += 1
+      }
+      :removal(owner, removed, :order) => if owner == side and removed == card {
+        account.dropped += 1
+      }
+      :purchase(owner, restored, :undo) => if owner == side and restored == card {
+        account.dropped -= 1
+      }
+      :removal(buyer, returned, :undo) => if buyer == side and returned == card {
+        account.bought -= 1
+      }
       :bruise(loser) => if loser == side and card == :bruise { account.bruised += 1 }
       :swap(given) => {
         if given.of(side) == card { account.given += 1 }
@@ -56,5 +67,5 @@ pub fn Account.new(decks: Decks, side: Side, card: Card) -> Account {
   account
 }
 
-// Whether the card has ever been in the deck.
-pub fn Account.is_used(self) -> Bool { @first + @bought + @taken + @bruised > 0 }
+// Whether there's anything to report of the card.
+pub fn Account.is_used(self) -> Bool { self != Account { first: 0, last: 0 } }

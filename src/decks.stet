@@ -6,9 +6,12 @@ import ./clash
 import ./piles { Piles, Slot, min_deck_size }
 import ./sides { Both, Side }
 
+// Whether a purchase or a removal is an order, or takes back the opposite one.
+pub type Cause = order | undo
+
 pub type Change =
-  | purchase(Side, Card)
-  | removal(Side, Card)
+  | purchase(Side, Card, Cause)
+  | removal(Side, Card, Cause)
   | swap(Both<Card>)  // The card that each side gave up.
   | bruise(Side)
 
@@ -30,8 +33,8 @@ pub spec fn Decks.bruises_taken(self, side: Side) -> Int { @log.count_of(:bruise
 // How many copies of the card this change adds to a side's deck, which is negative for a loss.
 pub spec fn Change.gain(self, side: Side, card: Card) -> Int {
   match self {
-    :purchase(buyer, bought) => Int(buyer == side and bought == card)
-    :removal(owner, removed) => -Int(owner == side and removed == card)
+    :purchase(buyer, bought, _) => Int(buyer == side and bought == card)
+    :removal(owner, removed, _) => -Int(owner == side and removed == card)
     :swap(given) => Int(given.of(side.other()) == card) - Int(given.of(side) == card)
     :bruise(loser) => Int(loser == side and card == :bruise)
   }
@@ -99,20 +102,20 @@ pub fn Decks.play(edit self, slots: Both<Slot>) -> Both<Card> {
 }
 
 pub fn Decks.purchase(edit self, side: Side, card: Card) {
-  claim @first == old @first and @log == old @log + [:purchase(side, card)]
+  claim @first == old @first and @log == old @log + [:purchase(side, card, :order)]
   claim @piles.of(side).size() == (old @piles).of(side).size() + 1
 
   @piles.of(side).add(card)
-  @log.push(:purchase(side, card))
+  @log.push(:purchase(side, card, :order))
 }
 
 pub fn Decks.remove(edit self, side: Side, card: Card) {
   proved require @copies(side, card) > 0, @piles.of(side).size() > min_deck_size
-  claim @first == old @first and @log == old @log + [:removal(side, card)]
+  claim @first == old @first and @log == old @log + [:removal(side, card, :order)]
   claim @piles.of(side).size() == (old @piles).of(side).size() - 1
 
   @piles.of(side).remove(card)
-  @log.push(:removal(side, card))
+  @log.push(:removal(side, card, :order))
 }
 
 // Puts back a side's earlier piles, with the shuffles that were to come. They must differ from the

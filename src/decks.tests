@@ -37,7 +37,8 @@ test "purchases, removals and bruises are logged in order" {
   decks.redeal()
   expect cards.listing(decks.cards(:you)) == "barge x5, charge"
   expect cards.listing(decks.cards(:rival)) == "strut x6, bruise"
-  expect decks.log == [:purchase(:you, :charge), :bruise(:rival), :removal(:you, :barge)]
+  expect decks.log
+    == [:purchase(:you, :charge, :order), :bruise(:rival), :removal(:you, :barge, :order)]
 }
 
 test "equal decks are shuffled apart, so the rival's own hand doesn't give yours away" {

@@ -26,10 +26,18 @@ pub fn Order.opposite(self) -> Order {
 }
 
 // The log's entry for this order, when this side places it.
-pub fn Order.change(self, side: Side) -> Change {
+pub spec fn Order.change(self, side: Side) -> Change {
   match self {
-    :buy(card) => :purchase(side, card)
-    :drop(card) => :removal(side, card)
+    :buy(card) => :purchase(side, card, :order)
+    :drop(card) => :removal(side, card, :order)
+  }
+}
+
+// The log's entry for taking this order back.
+pub fn Order.undoing(self, side: Side) -> Change {
+  match self {
+    :buy(card) => :removal(side, card, :undo)
+    :drop(card) => :purchase(side, card, :undo)
   }
 }
 

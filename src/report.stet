@@ -96,8 +96,14 @@ pub fn log(season: Season) -> List<Text> {
 
 fn log_line(change: Change, bout_number: Int) -> Text {
   match change {
-    :purchase(side, card) => "Before bout {bout_number}: {subject(side)} bought a {card.name}."
-    :removal(side, card) => "Before bout {bout_number}: {subject(side)} dropped a {card.name}."
+    :purchase(side, card, :order) =>
+      "Before bout {bout_number}: {subject(side)} bought a {card.name}."
+    :removal(side, card, :order) =>
+      "Before bout {bout_number}: {subject(side)} dropped a {card.name}."
+    :purchase(side, card, :undo) =>
+      "Before bout {bout_number}: {subject(side)} took back drop {card.name}."
+    :removal(side, card, :undo) =>
+      "Before bout {bout_number}: {subject(side)} took back buy {card.name}."
     :swap(given) =>
       "In bout {bout_number}: You swapped a {given.you.name} for {rival}'s {given.rival.name}."
     :bruise(side) => "After bout {bout_number}: {subject(side)} took a bruise."

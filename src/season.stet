@@ -253,7 +253,7 @@ pub fn Season.undo(edit self) -> Receipt? {
   // You get back what you paid and no more, and the card's move is logged.
   claim if result is some(undone) {
     @stalls.you.ferns == (old @stalls).you.ferns + undone.price()
-      and @decks.log == old @decks.log + [undone.order.opposite().change(:you)]
+      and @decks.log == old @decks.log + [undone.order.undoing(:you)]
   }
 
   // Nothing of the rival's changes, nor the score, nor the offers to come.
@@ -265,7 +265,7 @@ pub fn Season.undo(edit self) -> Receipt? {
   @stalls.you = receipt.stall
 
   // The log is never rewritten, so the card moves by a removal or a purchase of its own.
-  @decks.restore(:you, receipt.deck, receipt.order.opposite().change(:you))
+  @decks.restore(:you, receipt.deck, receipt.order.undoing(:you))
   receipt
 }
 

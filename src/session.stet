@@ -146,7 +146,7 @@ spec fn is_carried_out(command: Command, before: Season, after: Season) -> Bool 
       and after.stalls.you.ferns == stall.ferns - stall.price(order)
       and after.stalls.rival == before.stalls.rival
     (:shopping, :undo) if before.receipts.last() is some(receipt) => after.decks.log
-        == before.decks.log + [receipt.order.opposite().change(:you)]
+        == before.decks.log + [receipt.order.undoing(:you)]
       and after.stalls.you == receipt.stall
       and after.stalls.rival == before.stalls.rival
     (:shopping, :next) => after.phase is :fighting

@@ -117,10 +117,10 @@ test "you're told of every order that the rival places" {
     told = lines.filter(line => line.ends_with("hearts a bout better)"))
     lessons = session.season.stalls.rival.lessons
     logged = session.season.decks.log[changes_before..].filter_map(change => match change {
-      :purchase(:rival, card) if lessons.has(card) =>
+      :purchase(:rival, card, _) if lessons.has(card) =>
         some("  bought a {card.name}, your own move (")
-      :purchase(:rival, card) => some("  bought a {card.name} (")
-      :removal(:rival, card) => some("  dropped a {card.name} (")
+      :purchase(:rival, card, _) => some("  bought a {card.name} (")
+      :removal(:rival, card, _) => some("  dropped a {card.name} (")
       else => none
     })
 
