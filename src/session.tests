@@ -214,6 +214,14 @@ test "odds sets each card in your hand against those that the rival may hold" {
   ]
 }
 
+test "odds counts the rival's bruises, and help warns of that" {
+  var session = real_session(182, clashes: 4)
+  for line in "next,1,1,1,1,1".split(',') { _ = session.answer(line) }
+  expect session.answer("odds")[1]
+    == "  2  jab: lands on 5 of 8, locks with 1, +0.1 paces, +0.0 hearts"
+  expect session.answer("help")[0].contains("bruises included, though Basalt seldom plays one")
+}
+
 test "between bouts, odds is refused as a move is" {
   var session = session_in_a_break()
   expect_refusal(edit session, "odds", "The bout is over. Type buy CARD, drop CARD or next.")
