@@ -1,5 +1,6 @@
 import ./clash
 import ./market { Stall }
+import ./season { Season }
 
 // Whether the rules have these words, wherever their lines break.
 fn says(words: Str) -> Bool { rules().words().list().join(" ").contains(words) }
@@ -71,4 +72,24 @@ test "help says what quit does in a spar" {
 test "help says how many bouts try imagines, and how far to trust its figures" {
   expect commands.contains("in 6,000 imagined bouts")
   expect commands.contains("within about 0.3 of each other are too close to call")
+}
+
+test "help warns of just the cards that the rival plays far less often than odds counts them" {
+  var counted = Map<Card, F64>(), played = Map<Card, F64>()
+  for seed in 0..100 {
+    var game = Season(u64(seed), 1)
+    while game.phase is not :over {
+      if game.phase is :shopping { game.start_next_bout() }
+
+      unseen = game.decks.piles.rival.unseen()
+      for card in unseen { counted.get_or_insert(card, 0.0) += 1.0 / F64(unseen.size) }
+      slot = game.decks.piles.you.hand.find_where(card => card != :bruise) else 0
+      played.get_or_insert(game.play(slot).rival, 0.0) += 1.0
+    }
+  }
+
+  for card in Card.all {
+    expect (played[card] < counted[card] / 3.0)
+      == commands.contains("{card.name}s included, though Basalt seldom plays one")
+  }
 }
