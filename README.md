@@ -29,7 +29,7 @@ At any time, type `decks`, `log`, `cards`, `rules`, `help` or `quit`, which ends
 ## Practicing
 Practice is free, and never changes the season.
 
-**`odds`**, during a bout or a spar, sets each card in your hand against each card that Basalt may hold, counting every copy equally. The paces and hearts are what your card would win less what Basalt's would, on average, without the hearts for winning the bout.
+**`odds`**, during a bout or a spar, sets each card in your hand against each card that Basalt may hold. It counts every copy equally, bruises included, though Basalt seldom plays one. The paces and hearts are what your card would win less what Basalt's would, on average, without the hearts for winning the bout.
 
       1  hook: lands on 4 of 10, locks with 3, +0.6 paces, +0.0 hearts
 

@@ -36,6 +36,7 @@ pub const commands = """
   rules             explain the game
   quit              end the season early, with its report; in a spar, the same as stop
   Practice is free: odds, try and spar never change the season.
+  odds counts every copy equally, bruises included, though {rival} seldom plays one.
   Figures of try within about 0.3 of each other are too close to call.
   An empty line shows where things stand.
   """
