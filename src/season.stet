@@ -1,6 +1,7 @@
 // A season of bouts, with a break for shopping between each and the next. The player's side is
 // driven by the methods here, and the computer answers for the rival.
 import random
+import ./accounts { Account }
 import ./bout { Bout, Verdict, max_clashes }
 import ./cards { Card }
 import ./decks { Change, Decks, swaps_in }
@@ -11,7 +12,7 @@ import ./sides { Both, Side }
 import ./tactics
 import ./view { View }
 
-part secrecy
+part secrecy, undoing
 
 pub const bouts_in_a_season = 7
 

@@ -1,0 +1,30 @@
+// A proof about an order and its undo together. The game calls none of this.
+part of season
+
+// They leave two entries in the log, and all else as it was, including the report's counts.
+pub fn undo_leaves_no_trace(
+  before: Season,
+  order: Order,
+  side: Side,
+  card: Card,
+) -> ProofOnly<Bool> {
+  proved require before.phase is :shopping
+    and before.stalls.you.accepts(before.decks.piles.you, order)
+  claim succeeds and result
+
+  var after = copy before
+  after.order(order)
+  _ = after.undo()
+  prove after.decks.log == before.decks.log + [order.change(:you), order.undoing(:you)]
+  prove identical(after.decks.piles, before.decks.piles)
+  prove identical(after.receipts, before.receipts)
+  prove identical(after, Season { ..before, decks: after.decks })
+  is_reported_alike = Account(after.decks, side, card) == Account(before.decks, side, card)
+  prove is_reported_alike
+  proof_only(
+    is_reported_alike
+      and identical(after, Season { ..before, decks: after.decks })
+      and identical(after.decks.piles, before.decks.piles)
+      and after.decks.log == before.decks.log + [order.change(:you), order.undoing(:you)]
+  )
+}
