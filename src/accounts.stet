@@ -31,9 +31,6 @@ pub fn Account.new(decks: Decks, side: Side, card: Card) -> Account {
   claim result.first + result.net_change() == result.last
   claim result.tallies(decks.log, side, card)
 
-  // The report leaves out no card that the deck started or ended with.
-  claim if result.first > 0 or result.last > 0 { result.is_used() }
-
   var account = Account {
     first: decks.first.of(side).count(each => each == card),
     last: decks.cards(side).count(each => each == card),
@@ -68,4 +65,9 @@ pub fn Account.new(decks: Decks, side: Side, card: Card) -> Account {
 }
 
 // Whether there's anything to report of the card.
-pub fn Account.is_used(self) -> Bool { self != Account { first: 0, last: 0 } }
+pub fn Account.is_used(self) -> Bool {
+  // The report leaves out no card that the deck started or ended with.
+  claim if @first > 0 or @last > 0 { result }
+
+  self != Account { first: 0, last: 0 }
+}
