@@ -48,3 +48,8 @@ test "$(grep -c "^That card isn't on offer" huge)" = 2
 test "$(grep -c '^You took back' undone)" = 50000
 grep -A 8 "^Basalt's deck:" undone > breaks
 test "$(head -n 9 breaks)" = "$(tail -n 9 breaks)"
+
+# They leave no trace in the report either.
+yes 1 | head -n 8 | "$PROGRAM" --seed 4 > idle
+grep -q '^=== Season report ===$' idle
+test "$(sed -n '/^=== Season report/,$p' undone)" = "$(sed -n '/^=== Season report/,$p' idle)"
