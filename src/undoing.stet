@@ -17,10 +17,7 @@ pub fn undo_leaves_no_trace(
   _ = after.undo()
   prove after.decks.log == before.decks.log + [order.change(:you), order.undoing(:you)]
   prove identical(after.decks.piles, before.decks.piles)
-  prove identical(after.receipts, before.receipts)
-  prove identical(after, Season { ..before, decks: after.decks })
   is_reported_alike = Account(after.decks, side, card) == Account(before.decks, side, card)
-  prove is_reported_alike
   proof_only(
     is_reported_alike
       and identical(after, Season { ..before, decks: after.decks })
