@@ -29,7 +29,7 @@ None.
 - Dropping any card costs two ferns, and is refused if the deck would have fewer than ten cards. Unspent ferns are kept.
 - A card that you only bought and took back has no row in the report. One that you really bought and really dropped counts under both.
 - A deck may be all copies of one card, such as ten bruises, though counting then gives its hand away.
-- Basalt shops first, and you see what it did. There's no shopping after the last bout.
+- Basalt shops first, and you see what it did. It may save ferns even in the last break. There's no shopping after the last bout.
 - If hearts and wins are both level, Magnolia chooses neither.
 - The end of the input ends the season, even in a spar, as `quit` does outside one: the report so far is printed, nobody is chosen, and the exit code is 0. Nothing is saved.
 - Commands ignore case and extra spaces. The same seed and the same lines give the same output, practice included.

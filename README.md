@@ -69,6 +69,7 @@ Practice is free, and never changes the season.
 - `undo` takes back your latest order that still stands, and changes nothing if there's none. Only an order of yours that went through in this break counts.
 - It leaves you just the cards, ferns and shuffles to come that you had before that order, and the same offers, in the same places and at the same prices. You get back what you paid and no more, and the card's move is logged.
 - It never changes Basalt's deck, ferns or offers, or the score.
+- An order and an `undo` straight after it add two entries to the log, and change nothing else in the season, and none of the report's counts.
 
 **Practice**
 - No `odds`, `try`, `spar` or `stop`, and no line typed in a spar, changes anything in the season, including its luck to come, or ends it. What a real move does to the season doesn't depend on any practice before it.
@@ -80,18 +81,19 @@ Practice is free, and never changes the season.
 **Commands and the report**
 - Outside a spar, a line that has been read as a command plays your card once, places your order, takes one back, starts the next bout or leaves the season as it was. So a refused command costs nothing. No order is placed or taken back for you unless you typed it, and no line but `quit` ends a season early.
 - The game never hangs while answering a line. Nor does it crash there, unless memory runs out or it's opening a break. That paying out a break's ferns and Basalt's shopping never crash is only tested.
-- For each card, the report's counts of purchases, drops, swaps and bruises match the log, and lead from the first deck to the present one.
+- For each card, the report's counts of purchases, drops, swaps and bruises match the log, less the orders that were taken back and their undos, and lead from the first deck to the present one.
 
 ## What's only tested
 - Which card beats which and by how much, that shuffles mix the cards, and that each card that's counted as unseen could be in the hand.
 - Which moves are learned and which cards each side is offered. It's proved that three cards are drawn, and that a lesson is found if the other side played any move. A plain model checks what reaches each stall, in every break of generated seasons.
 - That Basalt plays and shops the same for a whole season while your unseen cards are rearranged, and how well it does either.
-- The figures of `odds` and `try`, their rounding and their order, and that plans with the same deck get the same figure.
+- The figures of `odds` and `try`, their rounding and their order, and that plans with the same deck get the same figure. How far luck moves a figure of `try`, and that Basalt seldom plays a bruise.
 - That a plan of several orders is accepted whenever typing them would be, which refusal it gets, and that a spar is dealt from the plan's deck.
-- That a spar's shuffles are fresh, and unrelated to the season's. Its screens, that it doesn't end early, and that a whole season prints the same lines with practice as without.
-- That `try` gives the same figures again after an `undo`.
+- That a spar's shuffles are fresh, and unrelated to the season's. Its screens, that it doesn't end early, that `quit` prints what `stop` does, and that a whole season prints the same lines with practice as without.
+- That `try` gives the same figures again after an `undo`. That the rest of the season and its report print the same lines after any mix of orders that were taken back.
+- That the end of the input prints the report, even in a spar.
 - Adding up the season's hearts and wins.
-- Reading a line as a command, and the printed text. That includes the report's tables and endings, the log's dates, `decks`, `cards`, and what `rules` says about clashes and lesson prices. No test reads the rest of `rules`, or the wording of `help`.
+- Reading a line as a command, and the printed text. That includes the report's tables and endings, the log's dates, `decks`, `cards`, what `rules` says about clashes and lesson prices, and what `help` says about `quit` in a spar and the figures of `odds` and `try`. No test reads the rest of `rules` or `help`.
 - That a season can always be finished, which is tested with generated input.
 
 ## What's checked at run time
