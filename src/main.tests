@@ -37,3 +37,14 @@ test "a seed that isn't a whole number is refused" with scenarios {
     expect run_command(each("--seed x", "--seed -1")).exit_code == 2
   })
 }
+
+test "a seed can be any 64-bit number, and no larger" with scenarios {
+  with_game(() => {
+    largest = run_command("--seed 18446744073709551615")
+    expect largest.stdout.starts_with("LOCKED HORNS, season 18446744073709551615\n")
+
+    too_large = run_command("--seed 18446744073709551616")
+    expect too_large.exit_code == 2 and too_large.stdout == ""
+    expect too_large.stderr.contains("--seed is out of range")
+  })
+}

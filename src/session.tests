@@ -25,6 +25,36 @@ test "a card can be played by its number or its name" {
   expect by_name.season.bout.clashes[0].you == :hook
 }
 
+test "a card's name plays its first copy in your hand" {
+  var session = season_four(clashes: 8)
+  _ = session.answer("next")
+  expect session.season.decks.piles.you.hand == [:barge, :ram, :barge]
+
+  (line, hand) = each(("barge", "strut ram barge"), ("3", "barge ram strut"))
+  _ = session.answer(line)
+  expect session.season.decks.piles.you.hand.map(card => card.name).join(" ") == hand
+}
+
+test "deck is another name for decks" {
+  var session = season_four(clashes: 0)
+  lines = session.answer("deck")
+  expect lines == session.answer("decks") and lines.size == 4
+  expect lines[0] == "Your 10 cards: nudge, jab, barge x2, hook, ram, sidestep x2, strut x2"
+}
+
+test "a plan that can't be read is no command, even in a bout or a spar" {
+  no_command = "That's no command or card. Type help for the commands."
+  var session = season_four(clashes: 0)
+  expect session.answer("try buy egg") == [no_command]
+  expect session.answer("try buy flare") == ["Finish the bout first. Play 1, 2 or 3."]
+
+  session = season_four(clashes: 8)
+  _ = session.answer("spar")
+  expect session.answer("try buy egg") == [no_command]
+    and session.answer("spar buy") == [no_command]
+  expect session.answer("try buy flare") == ["Finish sparring first, or type stop."]
+}
+
 test "a refusal during a bout changes nothing" {
   var session = Session(1, 1)
   expect_refusal(edit session, "flare", "There's no flare in your hand.")
@@ -255,6 +285,28 @@ test "try lists each order that you could place, with the best first" {
   expect session.answer("try") == ["There's nothing to try."]
 }
 
+test "a seed fixes the figures of try" {
+  var session = season_four(clashes: 8)
+  expect session.answer("try").join("\n") == """
+    Hearts a bout better than your deck as it is:
+      +1.2  buy trip (4 ferns)
+      +1.0  drop nudge (2 ferns)
+      +1.0  drop bruise (2 ferns)
+      +0.9  buy toss (5 ferns)
+      +0.4  drop barge (2 ferns)
+      +0.4  drop hook (2 ferns)
+      +0.1  buy ram (1 fern)
+      +0.1  drop jab (2 ferns)
+      +0.0  drop strut (2 ferns)
+      -0.3  buy hook (1 fern)
+      -0.3  drop ram (2 ferns)
+      -0.7  buy nudge (1 fern)
+      -1.0  drop sidestep (2 ferns)
+    """
+  expect session.answer("TRY  Drop Bruise BUY Ram")
+    == [tryout_heading, "  +1.2  drop bruise, buy ram (3 ferns)"]
+}
+
 test "two seasons that reach the same decks get about the same figures" {
   var session = real_session(each(71, 54), clashes: 8)
   lines = session.answer("try")
@@ -296,6 +348,21 @@ test "the rival shops by 600 imagined bouts" {
   lines = session.answer("1")
   expect lines.has("Basalt tried out 8 changes in 600 imagined bouts each, and")
   expect lines.has("  bought a trip (1.7 hearts a bout better)")
+}
+
+test "a break says so when the rival learned nothing and ordered nothing" {
+  var session = real_session(2, clashes: 0), lines = List<Text>()
+  play_to_break(edit session, 5)
+  _ = session.answer("next")
+  while session.season.phase is :fighting { lines = session.answer("1") }
+  expect lines.join("\n").contains("""
+    --- Between bouts ---
+
+    You learned from Basalt: ram, charge
+    Basalt learned from you: nothing
+    Basalt tried out 3 changes in 600 imagined bouts each, and
+      saved 16 ferns
+    """)
 }
 
 test "try gives a plan one line, with its orders and their total price" {
