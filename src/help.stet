@@ -25,7 +25,7 @@ pub const commands = """
   undo              take back your latest order of this break, and get its ferns back
   next              start the next bout
   odds              in a bout, set each of your cards against those that {rival} may hold
-  try               between bouts, try each order that you could place, in {tryouts.full_effort.with_commas()} imagined bouts
+  try               between bouts, try each order that you could place, in {tryouts.player_effort.with_commas()} imagined bouts
   try PLAN          try several orders together, as in try buy ram drop bruise
   spar              between bouts, play a practice bout, in which nothing counts
   spar PLAN         spar with your deck as those orders would leave it

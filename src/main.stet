@@ -1,7 +1,7 @@
 import cli
 import io
-import ./practice
 import ./session { Session }
+import ./shopper
 
 // Locked Horns, a deck-building duel between triceratops. Type help in the game for its commands.
 data Options {
@@ -20,7 +20,7 @@ fn print(lines: [Text]) {
 fn main() -> u8 {
   options = cli.read<Options>("locked-horns") catch e { return cli.report(e) }
   seed = options.seed else u64(Random.below(fresh_seeds))
-  var session = Session(seed, practice.full_effort), input = io.stdin()
+  var session = Session(seed, shopper.rival_effort), input = io.stdin()
   print(session.opening())
   while not session.is_over() {
     line = input.read_line() catch e { return io.report(2, "locked-horns: {e}") }

@@ -7,8 +7,9 @@ import ./cards { Card }
 import ./decks { Change, Decks, swaps_in }
 import ./market { Order, Receipt, Stall }
 import ./piles { Slot }
-import ./practice { Effort, Errands }
+import ./shopper { Errands }
 import ./sides { Both, Side }
+import ./simulation { Effort }
 import ./tactics
 import ./view { View }
 
@@ -187,7 +188,7 @@ fn Season.run_rivals_errands(edit self) {
     @decks.bruises_taken(side) == (old @decks).bruises_taken(side)
   }
 
-  @errands = practice.plan_errands(
+  @errands = shopper.plan_errands(
     @stalls.rival,
     @decks.cards(:rival),
     @decks.cards(:you),

@@ -96,7 +96,7 @@ pub proof fn same_log_same_cards(a: Decks, b: Decks, side: Side) {
 
 // A claim can't make a call that edits a season, so each of these makes one on a copy.
 fn rivals_plan(take season: Season) -> (Errands, random.Rng) {
-  errands = practice.plan_errands(
+  errands = shopper.plan_errands(
     season.stalls.rival,
     season.decks.cards(:rival),
     season.decks.cards(:you),

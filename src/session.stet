@@ -7,11 +7,12 @@ import ./help
 import ./market { Order, Refusal }
 import ./narration
 import ./piles { Slot }
-import ./practice { Effort }
 import ./report
 import ./screens
 import ./season { Season }
+import ./shopper
 import ./sides { Both }
+import ./simulation { Effort }
 import ./spar { Spar }
 import ./tryouts
 import ./view { View }
@@ -34,7 +35,7 @@ pub type Session {
 pub fn Session.new(
   seed: u64,
   rival_effort: Effort,
-  tryout_effort: Effort = tryouts.full_effort,
+  tryout_effort: Effort = tryouts.player_effort,
 ) -> Session {
   // The season has the seed's first three streams. Sharing one would replay its luck in practice.
   var practice_rng = random.stream(seed, 3)
@@ -58,8 +59,8 @@ pub fn Session.answer(edit self, line: Str) -> List<Text> {
   claim terminates
   claim never panics except [
     market.Stall.restock,
-    practice.deck_after,
-    practice.plan_errands,
+    shopper.deck_after,
+    shopper.plan_errands,
     Season.run_rivals_errands,
   ]
 

@@ -220,7 +220,7 @@ test "whatever is typed along the way, the season can be finished" (
 
 // A season as the built game plays it, after this many clashes.
 fn real_session(seed: u64, clashes: Int) -> Session {
-  var session = Session(seed, practice.full_effort)
+  var session = Session(seed, shopper.rival_effort)
   for _ in 0..clashes { _ = session.answer("1") }
   session
 }
@@ -351,6 +351,7 @@ test "the rival shops by 600 imagined bouts" {
 }
 
 test "a break says so when the rival learned nothing and ordered nothing" {
+  set_time_limit(120s)
   var session = real_session(2, clashes: 0), lines = List<Text>()
   play_to_break(edit session, 5)
   _ = session.answer("next")

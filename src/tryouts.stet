@@ -3,12 +3,12 @@
 import ./cards { Card }
 import ./figures { Figure }
 import ./market { Order, Stall }
-import ./practice { Effort }
 import ./sides { Both }
+import ./simulation { Effort }
 
-// How many bouts to simulate for each deck. With as few as the computer uses, luck would move a
+// How many bouts `try` imagines for each deck. With as few as the rival does, luck would move a
 // figure by more than most orders differ.
-pub const full_effort = 6000
+pub const player_effort = 6000
 
 // Some orders, their total price, and how many more hearts a bout they were worth than none.
 pub data Tryout { plan: List<Order>, price: Int, gain: Figure }
@@ -20,10 +20,10 @@ pub fn of_each_order(
   effort: Effort,
   seed: u64,
 ) -> List<Tryout> {
-  baseline = practice.total_margin(lists.you, lists.rival, effort, seed)
+  baseline = simulation.total_margin(lists.you, lists.rival, effort, seed)
   ranked(stall.possible_orders(lists.you).map(order => {
     deck = stall.deck_after(lists.you, [order]) catch _ { panic("the stall listed this order") }
-    total = practice.total_margin(deck, lists.rival, effort, seed)
+    total = simulation.total_margin(deck, lists.rival, effort, seed)
     Tryout {
       plan: [order],
       price: stall.price(order),
@@ -41,8 +41,8 @@ pub fn of_plan(
   seed: u64,
 ) -> Tryout {
   deck = stall.deck_after(lists.you, plan)
-  baseline = practice.total_margin(lists.you, lists.rival, effort, seed)
-  total = practice.total_margin(deck, lists.rival, effort, seed)
+  baseline = simulation.total_margin(lists.you, lists.rival, effort, seed)
+  total = simulation.total_margin(deck, lists.rival, effort, seed)
   Tryout {
     plan,
     price: plan.sum(order => stall.price(order)),

@@ -24,7 +24,7 @@ test "each figure is what the rival would find for that order, to the nearest te
   var stall = Stall(), rng = random.new(seed)
   stall.restock(market.draw_stock(edit rng), [])
   lists = Both { you: random_deck(edit rng), rival: random_deck(edit rng) }
-  baseline = practice.average_margin(lists.you, lists.rival, 5, seed)
+  baseline = simulation.average_margin(lists.you, lists.rival, 5, seed)
   tryouts = of_each_order(stall, lists, 5, seed)
   expect tryouts.size == 3 + Set.of(lists.you).size
   for tryout in tryouts {
@@ -33,7 +33,7 @@ test "each figure is what the rival would find for that order, to the nearest te
       List.filled(lists.you.count(owned => owned == card) + change, card)
     })
 
-    gain = practice.average_margin(deck, lists.rival, 5, seed) - baseline
+    gain = simulation.average_margin(deck, lists.rival, 5, seed) - baseline
     expect tryout.gain.tenths == (10.0 * gain).round()
   }
 }

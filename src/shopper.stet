@@ -1,18 +1,14 @@
-// How the computer shops: it tries out each order in simulated bouts. It's given the lists of both
-// decks, and shuffles its own copies of them.
+// How the computer shops: it tries out each order in imagined bouts. It's given the lists of both
+// decks, and never where their cards lie.
 import random
-import ./bout { Bout, max_clashes }
 import ./cards { Card }
 import ./decks { Change, Decks }
 import ./market { Order, Stall }
-import ./piles { min_deck_size }
 import ./sides { Both }
-import ./tactics
-import ./view { View }
+import ./simulation { Effort, average_margin }
 
-// How many bouts to simulate for each order.
-pub type Effort = Int where it >= 1
-pub const full_effort = 600
+// How many bouts the rival imagines for each order.
+pub const rival_effort = 600
 
 // Below this gain in hearts per bout for each fern, the ferns are better saved.
 const min_gain_per_fern = 0.08
@@ -103,42 +99,3 @@ fn deck_after(deck: [Card], order: Order) -> List<Card> {
 
   changed
 }
-
-pub fn average_margin(mine: [Card], theirs: [Card], effort: Effort, seed: u64) -> F64 {
-  total_margin(mine, theirs, effort, seed) / F64(effort)
-}
-
-// How much better it went for `mine`, added up over the simulated bouts.
-pub fn total_margin(mine: [Card], theirs: [Card], effort: Effort, seed: u64) -> F64 {
-  require mine.size >= min_deck_size, theirs.size >= min_deck_size
-  claim never panics
-
-  var total = 0.0
-  for index in 0..effort {
-    var rng = random.stream(seed, index)
-    total += simulated_margin(mine, theirs, edit rng)
-  }
-
-  total
-}
-
-// Plays both sides of a bout, by the real rules, and returns how much better it went for `mine`.
-fn simulated_margin(mine: [Card], theirs: [Card], edit rng: random.Rng) -> F64 {
-  var decks = Decks(Both { you: theirs, rival: mine }, edit rng), bout = Bout()
-  loop {
-    decreases max_clashes - bout.clashes.size
-
-    if bout.verdict() is some(verdict) {
-      hearts = bout.total_hearts(:rival) - bout.total_hearts(:you)
-      bruises = verdict.bruises(:you) - verdict.bruises(:rival)
-      traded = worth(decks.cards(:rival)) - worth(mine)
-      return F64(hearts) + tactics.bruise_value * F64(bruises) + tactics.fern_value * F64(traded)
-    }
-
-    you = tactics.choose(View(decks, bout, :you), edit rng)
-    rival = tactics.choose(View(decks, bout, :rival), edit rng)
-    bout.record(decks.play(Both { you, rival }))
-  }
-}
-
-fn worth(deck: [Card]) -> Int { deck.sum(card => Int(card.price)) }

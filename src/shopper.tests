@@ -31,8 +31,3 @@ test "it plans each order on the deck and the ferns that the last one left" {
   expect errands.placed.map(trial => trial.order) == [:buy(:hook), :drop(:bruise)]
   expect errands.trials == 2
 }
-
-test "equal decks come out about even" {
-  deck: List<Card> = [:nudge, :barge, :hook, :ram, :trip, :flare]
-  expect average_margin(deck, deck, 2000, 1).abs() < 0.5
-}

@@ -1,0 +1,56 @@
+// Imagined bouts, which the computer plays against itself to see how good a deck is. The rival's
+// shopping and the player's `try` both go by them. They're dealt afresh from lists of cards.
+import random
+import ./bout { Bout, max_clashes }
+import ./cards { Card }
+import ./decks { Decks }
+import ./piles { min_deck_size }
+import ./sides { Both, Side }
+import ./tactics
+import ./view { View }
+
+// How many bouts to imagine for each deck.
+pub type Effort = Int where it >= 1
+
+pub fn average_margin(tried: [Card], opposing: [Card], effort: Effort, seed: u64) -> F64 {
+  total_margin(tried, opposing, effort, seed) / F64(effort)
+}
+
+// How much better it went for the deck that's tried, added up over the imagined bouts.
+pub fn total_margin(tried: [Card], opposing: [Card], effort: Effort, seed: u64) -> F64 {
+  require tried.size >= min_deck_size, opposing.size >= min_deck_size
+  claim never panics
+
+  // Here the sides are only seats, and the deck that's tried takes :rival's even if it's the
+  // player's. Neither seat has an edge, but each gets its own luck, so swapping them would change
+  // every figure.
+  seats = Both<List<Card>> { you: opposing, rival: tried }
+  var total = 0.0
+  for index in 0..effort {
+    var rng = random.stream(seed, index)
+    total += margin_of(:rival, seats, edit rng)
+  }
+
+  total
+}
+
+// Plays both sides of a bout, by the real rules, and returns how much better it went for this one.
+fn margin_of(side: Side, lists: Both<List<Card>>, edit rng: random.Rng) -> F64 {
+  var decks = Decks(lists, edit rng), bout = Bout()
+  loop {
+    decreases max_clashes - bout.clashes.size
+
+    if bout.verdict() is some(verdict) {
+      hearts = bout.total_hearts(side) - bout.total_hearts(side.other())
+      bruises = verdict.bruises(side.other()) - verdict.bruises(side)
+      traded = worth(decks.cards(side)) - worth(lists.of(side))
+      return F64(hearts) + tactics.bruise_value * F64(bruises) + tactics.fern_value * F64(traded)
+    }
+
+    you = tactics.choose(View(decks, bout, :you), edit rng)
+    rival = tactics.choose(View(decks, bout, :rival), edit rng)
+    bout.record(decks.play(Both { you, rival }))
+  }
+}
+
+fn worth(deck: [Card]) -> Int { deck.sum(card => Int(card.price)) }
