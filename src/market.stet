@@ -187,11 +187,13 @@ pub spec fn lead_up_to(receipts: [Receipt], stall: Stall, deck: Piles) -> Bool {
   }
 }
 
-// The deck that placing these orders in turn would leave. It fails with the first Refusal.
+// The deck that placing these orders in turn would leave, in the table's order. It fails with the
+// first Refusal.
 pub fn Stall.deck_after(self, deck: [Card], plan: [Order]) -> List<Card> {
   require deck.size >= min_deck_size
 
-  // These two fix the list, so plans that lead to the same cards are simulated alike.
+  // These two fix the list, which `try`'s figures depend on, so plans that lead to the same cards
+  // get the same figure.
   claim if succeeds { piles.is_in_table_order(result) }
   claim if succeeds {
     every card: Card {

@@ -3,11 +3,12 @@ import ./bout { Bout, max_clashes, ring_radius }
 import ./cards { Card, listing }
 import ./decks { Decks }
 import ./figures
-import ./market { Order, Receipt }
+import ./market { Order, Receipt, Stall }
 import ./narration { rival }
 import ./odds { Odds }
 import ./season { Season, bouts_in_a_season }
 import ./sides { Both, Side }
+import ./simulation { Gain }
 import ./spar { Spar }
 import ./tryouts { Tryout }
 import ./view { View }
@@ -111,16 +112,21 @@ pub fn taken_back(receipt: Receipt) -> Text {
   "You took back {order_typed(receipt.order)} ({ferns(receipt.price())})."
 }
 
-pub fn tryout_results(results: [Tryout]) -> List<Text> {
+const tryout_heading = "Hearts a bout better than your deck as it is:"
+
+pub fn tryout_results(results: [Tryout], stall: Stall) -> List<Text> {
   if results.is_empty() { return ["There's nothing to try."] }
 
-  var lines: List<Text> = ["Hearts a bout better than your deck as it is:"]
-  for tryout in results {
-    orders = tryout.plan.map(order_typed).join(", ")
-    lines.push("  {tryout.gain.signed()}  {orders} ({ferns(tryout.price)})")
-  }
+  [tryout_heading] + results.map(tryout => gain_line([tryout.order], tryout.gain, stall))
+}
 
-  lines
+pub fn plan_result(plan: [Order], gain: Gain, stall: Stall) -> List<Text> {
+  [tryout_heading, gain_line(plan, gain, stall)]
+}
+
+fn gain_line(plan: [Order], gain: Gain, stall: Stall) -> Text {
+  price = plan.sum(order => stall.price(order))
+  "  {gain.figure().signed()}  {plan.map(order_typed).join(", ")} ({ferns(price)})"
 }
 
 fn order_typed(order: Order) -> Text {
@@ -136,18 +142,18 @@ pub fn errands(season: Season) -> List<Text> {
   var lines: List<Text> = [
     "You learned from {rival}: {listing(stalls.you.lessons)}",
     "{rival} learned from you: {listing(stalls.rival.lessons)}",
-    "{rival} tried out {season.errands.trials} changes in {season.effort} imagined bouts each, and",
+    "{rival} tried out {season.errands.tried} changes in {season.effort} imagined bouts each, and",
   ]
 
-  for trial in season.errands.placed {
-    source = if trial.order is :buy(card) and stalls.rival.lessons.has(card) {
+  for tryout in season.errands.placed {
+    source = if tryout.order is :buy(card) and stalls.rival.lessons.has(card) {
       ", your own move"
     } else {
       ""
     }
 
     lines.push(
-      "  {order_done(trial.order)}{source} ({trial.gain.to_fixed(1)} hearts a bout better)"
+      "  {order_done(tryout.order)}{source} ({tryout.gain.per_bout().to_fixed(1)} hearts a bout better)"
     )
   }
 

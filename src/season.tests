@@ -161,14 +161,14 @@ test "a bout teaches each side moves that the other played in it" {
 test "the rival pays for what it buys" {
   var season = new_season(u64(each(0..10)))
   finish_bout(edit season)
-  spent = season.errands.placed.sum(trial => season.stalls.rival.price(trial.order))
-  expect season.errands.trials > 0 and season.stalls.rival.ferns == 5 - spent
+  spent = season.errands.placed.sum(tryout => season.stalls.rival.price(tryout.order))
+  expect season.errands.tried > 0 and season.stalls.rival.ferns == 5 - spent
 }
 
 test "the rival doesn't buy a card and then pay to drop it" {
   var season = Season(1, 20)
   for slot in [0, 1, 2, 0, 1, 2, 0, 2] { _ = season.play(slot) }
-  orders = season.errands.placed.map(trial => trial.order)
+  orders = season.errands.placed.map(tryout => tryout.order)
   expect orders.has(:buy(:hook)) and not orders.has(:drop(:hook))
 }
 

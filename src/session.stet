@@ -59,7 +59,7 @@ pub fn Session.answer(edit self, line: Str) -> List<Text> {
   claim terminates
   claim never panics except [
     market.Stall.restock,
-    shopper.deck_after,
+    shopper.unsorted_deck_after,
     shopper.plan_errands,
     Season.run_rivals_errands,
   ]
@@ -233,23 +233,19 @@ fn Session.undo(edit self) -> List<Text> {
 }
 
 fn Session.try_each(self) -> List<Text> {
-  screens.tryout_results(
-    tryouts.of_each_order(@season.stalls.you, @season.decks.lists(), @tryout_effort, @tryout_seed)
-  )
+  stall = @season.stalls.you
+  results = tryouts.of_each_order(stall, @season.decks.lists(), @tryout_effort, @tryout_seed)
+  screens.tryout_results(results, stall)
 }
 
 fn Session.try_plan(self, plan: [Order]) -> List<Text> {
-  tryout = tryouts.of_plan(
-    plan,
-    @season.stalls.you,
-    @season.decks.lists(),
-    @tryout_effort,
-    @tryout_seed,
-  ) catch refusal {
+  stall = @season.stalls.you
+  lists = @season.decks.lists()
+  gain = tryouts.gain_of_plan(plan, stall, lists, @tryout_effort, @tryout_seed) catch refusal {
     return [explain(refusal)]
   }
 
-  screens.tryout_results([tryout])
+  screens.plan_result(plan, gain, stall)
 }
 
 fn Session.start_spar(edit self, plan: [Order]) -> List<Text> {

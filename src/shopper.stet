@@ -5,7 +5,8 @@ import ./cards { Card }
 import ./decks { Change, Decks }
 import ./market { Order, Stall }
 import ./sides { Both }
-import ./simulation { Effort, average_margin }
+import ./simulation { Baseline, Effort }
+import ./tryouts { Tryout }
 
 // How many bouts the rival imagines for each order.
 pub const rival_effort = 600
@@ -13,18 +14,15 @@ pub const rival_effort = 600
 // Below this gain in hearts per bout for each fern, the ferns are better saved.
 const min_gain_per_fern = 0.08
 
-// An order, and how many more hearts a bout it was worth than leaving the deck alone.
-pub data Trial { order: Order, gain: F64 }
-
 // What the rival does in a break, and how many orders it tried out.
-pub data Errands { placed: List<Trial> = [], trials: Size = 0 }
+pub data Errands { placed: List<Tryout> = [], tried: Size = 0 }
 
-fn Errands.has(self, order: Order) -> Bool { @placed.any(trial => trial.order == order) }
+fn Errands.has(self, order: Order) -> Bool { @placed.any(tryout => tryout.order == order) }
 
-pub spec fn Errands.changes(self) -> [Change] { @placed.map(trial => trial.order.change(:rival)) }
+pub spec fn Errands.changes(self) -> [Change] { @placed.map(tryout => tryout.order.change(:rival)) }
 
 pub spec fn Errands.cost(self, stall: Stall) -> Int {
-  @placed.sum(trial => stall.price(trial.order))
+  @placed.sum(tryout => stall.price(tryout.order))
 }
 
 // Keeps choosing the order that's the best value, until none is worth its price. It shops with
@@ -49,9 +47,9 @@ pub fn plan_errands(
     // Each round has its own luck, so an order and its opposite could both look like gains.
     deck = decks.cards(:rival)
     orders = stall.possible_orders(deck).filter(order => not errands.has(order.opposite()))
-    trials = try_orders(orders, deck, theirs, effort, edit rng)
-    errands.trials += trials.size
-    best = best_value(trials, stall) else return errands
+    results = try_orders(orders, deck, theirs, effort, edit rng)
+    errands.tried += results.size
+    best = best_value(results, stall) else return errands
     stall.place(edit decks, :rival, best.order) catch _ {
       panic("the rival only tries orders that its stall accepts")
     }
@@ -67,30 +65,31 @@ fn try_orders(
   theirs: [Card],
   effort: Effort,
   edit rng: random.Rng,
-) -> List<Trial> {
-  claim every trial in result { orders.has(trial.order) }
+) -> List<Tryout> {
+  claim every tryout in result { orders.has(tryout.order) }
 
   if orders.is_empty() { return [] }
 
-  // Every deck is tried on the same seeds, so that less of a difference is luck.
-  seed = rng.next()
-  baseline = average_margin(mine, theirs, effort, seed)
-  orders.map(order => {
-    Trial { order, gain: average_margin(deck_after(mine, order), theirs, effort, seed) - baseline }
-  })
+  baseline = Baseline(mine, theirs, effort, rng.next())
+  orders.map(order => Tryout { order, gain: baseline.gain(unsorted_deck_after(mine, order)) })
 }
 
-// The trial that gained the most for its price, or none if nothing was worth it.
-fn best_value(trials: [Trial], stall: Stall) -> Trial? {
-  claim if result is some(trial) { trials.has(trial) }
+// The tryout that gained the most for its price, or none if nothing was worth it.
+fn best_value(results: [Tryout], stall: Stall) -> Tryout? {
+  claim if result is some(tryout) { results.has(tryout) }
 
-  best = try trials.max_by(trial => gain_per_fern(trial, stall))
+  best = try results.max_by(tryout => gain_per_fern(tryout, stall))
   if gain_per_fern(best, stall) >= min_gain_per_fern { best } else { none }
 }
 
-fn gain_per_fern(trial: Trial, stall: Stall) -> F64 { trial.gain / F64(stall.price(trial.order)) }
+fn gain_per_fern(tryout: Tryout, stall: Stall) -> F64 {
+  tryout.gain.per_bout() / F64(stall.price(tryout.order))
+}
 
-fn deck_after(deck: [Card], order: Order) -> List<Card> {
+// A card that's bought goes last here, while Stall.deck_after, which `try` uses, sorts it in. The
+// imagined bouts are shuffled from this list, so using that one would change the rival's figures,
+// and so what it buys in a season with a given seed.
+fn unsorted_deck_after(deck: [Card], order: Order) -> List<Card> {
   var changed = copy deck
   match order {
     :buy(card) => changed.push(card)

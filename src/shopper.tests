@@ -21,6 +21,10 @@ test "it saves its ferns when nothing would help" {
   expect choice([], List.filled(6, Card.nudge), List.filled(6, Card.strut)) is none
 }
 
+test "it imagines a card that it buys at the end of its deck, and not in the table's order" {
+  expect unsorted_deck_after([:nudge, :ram], :buy(:jab)) == [:nudge, :ram, :jab]
+}
+
 test "it plans each order on the deck and the ferns that the last one left" {
   var stall = Stall(), rng = random.new(1)
   stall.restock([:hook], [])
@@ -28,6 +32,6 @@ test "it plans each order on the deck and the ferns that the last one left" {
 
   // A deck of ten can't drop a card until it has bought one, and then the five ferns are gone.
   errands = plan_errands(stall, mine, List.filled(10, Card.strut), 100, edit rng)
-  expect errands.placed.map(trial => trial.order) == [:buy(:hook), :drop(:bruise)]
-  expect errands.trials == 2
+  expect errands.placed.map(tryout => tryout.order) == [:buy(:hook), :drop(:bruise)]
+  expect errands.tried == 2
 }

@@ -4,6 +4,7 @@ import random
 import ./bout { Bout, max_clashes }
 import ./cards { Card }
 import ./decks { Decks }
+import ./figures { Figure }
 import ./piles { min_deck_size }
 import ./sides { Both, Side }
 import ./tactics
@@ -12,9 +13,33 @@ import ./view { View }
 // How many bouts to imagine for each deck.
 pub type Effort = Int where it >= 1
 
-pub fn average_margin(tried: [Card], opposing: [Card], effort: Effort, seed: u64) -> F64 {
-  total_margin(tried, opposing, effort, seed) / F64(effort)
+// How a deck does as it is, which changed decks are measured against. They all get the same luck,
+// so that less of a difference is chance.
+pub type Baseline { opposing: List<Card>, effort: Effort, seed: u64, total: F64 }
+  claim @opposing.size >= min_deck_size
+
+pub fn Baseline.new(deck: [Card], opposing: [Card], effort: Effort, seed: u64) -> Baseline {
+  require deck.size >= min_deck_size, opposing.size >= min_deck_size
+
+  Baseline { opposing, effort, seed, total: total_margin(deck, opposing, effort, seed) }
 }
+
+// Each bout is shuffled from this list, so the same cards in another order get another gain.
+pub fn Baseline.gain(self, changed: [Card]) -> Gain {
+  require changed.size >= min_deck_size
+
+  Gain { before: @total, after: total_margin(changed, @opposing, @effort, @seed), bouts: @effort }
+}
+
+// A deck's total margins before and after a change.
+pub data Gain { before: F64, after: F64, bouts: Effort }
+
+// How many more hearts a bout the change is worth. Subtracting first would round differently, and
+// could change which of two equally good orders the rival places.
+pub fn Gain.per_bout(self) -> F64 { @after / F64(@bouts) - @before / F64(@bouts) }
+
+// The same, as `try` prints it. This does subtract first, so that a half is rounded exactly.
+pub fn Gain.figure(self) -> Figure { figures.average(@after - @before, @bouts) }
 
 // How much better it went for the deck that's tried, added up over the imagined bouts.
 pub fn total_margin(tried: [Card], opposing: [Card], effort: Effort, seed: u64) -> F64 {
