@@ -20,14 +20,14 @@ import ./view { View }
 part isolation
 
 pub type Session {
-  season: Season,
+  pub readonly season: Season,
   seed: u64,
   has_quit: Bool = false,
   // Every deck is tried with the same luck, so asking again gives the same figure.
   tryout_seed: u64,
   tryout_effort: Effort,
   spar_rng: random.Rng,
-  spar: Spar? = none,
+  pub readonly spar: Spar? = none,
 }
   // You only spar in a break, and a spar ends when a bout would.
   claim if @spar is some(spar) { @season.phase is :shopping and spar.bout.verdict() is none }

@@ -1,32 +1,19 @@
 import ./bout
 
-fn session_in_a_break() -> Session { session_after("1,2,3,1,2,3,1,1") }
-
-// All that a player would be shown from here on, over a bout or so.
-fn future(take session: Session) -> List<Text> {
-  var lines = List<Text>()
-  for line in ["", "decks", "next", "1", "2", "3", "1", "2", "3", "1", "2"] {
-    lines += session.answer(line)
-  }
-
-  lines
-}
-
-// Expects this one-line answer, and that the season is as it was.
-fn expect_refusal(edit session: Session, line: Str, message: Str) {
-  before = future(session)
-  expect session.answer(line) == [message]
-  expect future(session) == before
+import ./player {
+  Input, expect_refusal, expect_same_ending, full_game, full_game_in_first_break, future,
+  plainest_line, play_until_bout_ends, quick_game, quick_game_in_first_break, random_input,
+  type_lines,
 }
 
 test "a card can be played by its number or its name" {
-  var by_number = Session(1, 1), by_name = Session(1, 1)
+  var by_number = quick_game(1), by_name = quick_game(1)
   expect by_number.answer("3") == by_name.answer("hook")
   expect by_name.season.bout.clashes[0].you == :hook
 }
 
 test "a card's name plays its first copy in your hand" {
-  var session = season_four(clashes: 8)
+  var session = full_game_in_first_break(4)
   _ = session.answer("next")
   expect session.season.decks.piles.you.hand == [:barge, :ram, :barge]
 
@@ -36,7 +23,7 @@ test "a card's name plays its first copy in your hand" {
 }
 
 test "deck is another name for decks" {
-  var session = season_four(clashes: 0)
+  var session = full_game(4)
   lines = session.answer("deck")
   expect lines == session.answer("decks") and lines.size == 4
   expect lines[0] == "Your 10 cards: nudge, jab, barge x2, hook, ram, sidestep x2, strut x2"
@@ -44,11 +31,11 @@ test "deck is another name for decks" {
 
 test "a plan that can't be read is no command, even in a bout or a spar" {
   no_command = "That's no command or card. Type help for the commands."
-  var session = season_four(clashes: 0)
+  var session = full_game(4)
   expect session.answer("try buy egg") == [no_command]
   expect session.answer("try buy flare") == ["Finish the bout first. Play 1, 2 or 3."]
 
-  session = season_four(clashes: 8)
+  session = full_game_in_first_break(4)
   _ = session.answer("spar")
   expect session.answer("try buy egg") == [no_command]
     and session.answer("spar buy") == [no_command]
@@ -56,7 +43,7 @@ test "a plan that can't be read is no command, even in a bout or a spar" {
 }
 
 test "a refusal during a bout changes nothing" {
-  var session = Session(1, 1)
+  var session = quick_game(1)
   expect_refusal(edit session, "flare", "There's no flare in your hand.")
   expect_refusal(edit session, "4", "That's no command or card. Type help for the commands.")
   expect_refusal(
@@ -67,7 +54,7 @@ test "a refusal during a bout changes nothing" {
 }
 
 test "a refusal during a break changes nothing" {
-  var session = session_in_a_break()
+  var session = quick_game_in_first_break()
   expect_refusal(edit session, "1", "The bout is over. Type buy CARD, drop CARD or next.")
   expect_refusal(edit session, "buy bruise", "That card isn't on offer.")
   expect_refusal(edit session, "drop flare", "That card isn't in your deck.")
@@ -78,28 +65,21 @@ test "a refusal during a break changes nothing" {
 }
 
 test "looking things up changes nothing" {
-  var session = if each(true, false) { Session(1, 1) } else { session_in_a_break() }
+  var session = if each(true, false) { quick_game(1) } else { quick_game_in_first_break() }
   before = future(session)
   expect not session.answer(each("", "decks", "log", "cards", "rules", "help")).is_empty()
   expect future(session) == before
 }
 
 test "help, rules and cards each print their own page" {
-  var session = Session(1, 1)
+  var session = quick_game(1)
   expect session.answer(each("help", "?")) == [help.commands]
   expect session.answer("rules") == [help.rules()]
   expect session.answer("cards") == help.card_list()
 }
 
-// Types each of these lines, which are separated by commas.
-fn session_after(lines: Str) -> Session {
-  var session = Session(1, 20, tryout_effort: 20)
-  for line in lines.split(',') { _ = session.answer(line) }
-  session
-}
-
 test "during a bout, decks lists each side's cards and discards, and neither hand" {
-  var session = Session(1, 1)
+  var session = quick_game(1)
   expect session.answer("decks")[1] == "  discarded: nothing"
   expect session.answer("barge")[0] == "Basalt's ram overpowered your barge: 2 paces to Basalt."
   expect session.answer("ram")[0] == "Your ram cut short Basalt's strut: 2 paces to you."
@@ -112,12 +92,13 @@ test "during a bout, decks lists each side's cards and discards, and neither han
 }
 
 test "the rival's list loses the cards that it has played, and not those that you have" {
-  var session = session_after("barge,ram")  // It answers with a ram and a strut.
+  var session = quick_game(1, effort: 20)
+  _ = type_lines(edit session, "barge,ram")  // It answers with a ram and a strut.
   expect session.answer("")[2] == "Basalt may hold: nudge, jab, barge x2, hook, sidestep x2, strut"
 }
 
 test "during a break, decks lists each side's cards as they now are" {
-  var session = session_in_a_break()
+  var session = quick_game_in_first_break()
   _ = session.answer("buy hook")
   expect session.answer("decks").join("\n") == """
     Your 12 cards: nudge, jab, barge, hook x3, ram, sidestep x2, strut x2, bruise
@@ -126,7 +107,8 @@ test "during a break, decks lists each side's cards as they now are" {
 }
 
 test "a bout's last clash is followed by the ring, the verdict, the hearts and the break" {
-  var session = session_after("1,2,3,1,2,3,1")
+  var session = quick_game(1, effort: 20)
+  _ = type_lines(edit session, "1,2,3,1,2,3,1")
   expect session.answer("3")[..8].join("\n") == """
     Basalt's hook cut short your strut: 3 paces to Basalt.
 
@@ -140,10 +122,10 @@ test "a bout's last clash is followed by the ring, the verdict, the hearts and t
 }
 
 test "you're told of every order that the rival places" {
-  var session = Session(u64(each(0..5)), 3)
+  var session = quick_game(u64(each(0..5)), effort: 3)
   while not session.is_over() {
     changes_before = session.season.decks.log.size
-    lines = session.answer(if session.season.phase is :fighting { "1" } else { "next" })
+    lines = session.answer(plainest_line(session))
     told = lines.filter(line => line.ends_with("hearts a bout better)"))
     lessons = session.season.stalls.rival.lessons
     logged = session.season.decks.log[changes_before..].filter_map(change => match change {
@@ -160,7 +142,8 @@ test "you're told of every order that the rival places" {
 }
 
 test "log lists the changes so far, with those of an unfinished bout" {
-  var session = session_after("1,2,3,1,2,3,1,3,drop bruise,next,1,1,1,2,1")
+  var session = quick_game(1, effort: 20)
+  _ = type_lines(edit session, "1,2,3,1,2,3,1,3,drop bruise,next,1,1,1,2,1")
   expect session.answer("log") == [
     "In bout 1: You swapped a jab for Basalt's jab.",
     "After bout 1: You took a bruise.",
@@ -174,69 +157,37 @@ test "log lists the changes so far, with those of an unfinished bout" {
 }
 
 test "on quitting, an unfinished bout has no row in the report, but its hearts count" {
-  var session = session_after("1,2,3,1,2,3")  // You both strut in the sixth clash.
+  var session = quick_game(1, effort: 20)
+  _ = type_lines(edit session, "1,2,3,1,2,3")  // You both strut in the sixth clash.
   lines = session.answer("quit")
   expect session.is_over() and lines[3].starts_with("Your deck")
   expect lines.last_items(2)
     == ["Hearts: you 3, Basalt 3", "You wandered off before Magnolia could choose."]
 }
 
-type Input =
-  | move(Slot)
-  | name(cards.Card)
-  | buy(cards.Card)
-  | drop(cards.Card)
-  | undo
-  | next
-  | other(Text)
-
-fn Input.line(self) -> Text {
-  match self {
-    :move(slot) => "{slot + 1}"
-    :name(card) => card.name
-    :buy(card) => "buy {card.name}"
-    :drop(card) => "drop {card.name}"
-    :undo => "undo"
-    :next => "next"
-    :other(text) => text
-  }
-}
-
 test "whatever is typed along the way, the season can be finished" (
   seed: u64,
   inputs: List<Input>,
 ) {
-  var session = Session(seed, 2, tryout_effort: 2)
+  var session = quick_game(seed, effort: 2)
   for turn in 0..7 * 9 {
     extra = if inputs.is_empty() { "" } else { inputs[turn % inputs.size].line() }
     if not session.is_over() { _ = session.answer(extra) }
-    if not session.is_over() {
-      _ = session.answer(if session.season.phase is :fighting { "1" } else { "next" })
-    }
+    if not session.is_over() { _ = session.answer(plainest_line(session)) }
   }
 
   expect session.is_over()
 }
 
-// A season as the built game plays it, after this many clashes.
-fn real_session(seed: u64, clashes: Int) -> Session {
-  var session = Session(seed, shopper.rival_effort)
-  for _ in 0..clashes { _ = session.answer("1") }
-  session
-}
-
-// Its first break comes after eight clashes.
-fn season_four(clashes: Int) -> Session { real_session(4, clashes) }
-
 test "odds sets each card in your hand against those that the rival may hold" {
-  var session = season_four(clashes: 0)
+  var session = full_game(4)
   expect session.answer("odds") == [
     "  1  hook: lands on 4 of 10, locks with 3, +0.6 paces, +0.0 hearts",
     "  2  jab: lands on 4 of 10, locks with 2, -0.5 paces, +0.0 hearts",
     "  3  ram: lands on 7 of 10, locks with 1, +0.8 paces, +0.0 hearts",
   ]
 
-  session = season_four(clashes: 2)
+  _ = type_lines(edit session, "1,1")
   expect session.answer("odds") == [
     "  1  strut: lands on 4 of 8, locks with 0, -0.8 paces, +0.8 hearts",
     "  2  jab: lands on 4 of 8, locks with 2, +0.0 paces, +0.0 hearts",
@@ -245,15 +196,15 @@ test "odds sets each card in your hand against those that the rival may hold" {
 }
 
 test "odds counts the rival's bruises, and help warns of that" {
-  var session = real_session(182, clashes: 4)
-  for line in "next,1,1,1,1,1".split(',') { _ = session.answer(line) }
+  var session = full_game_in_first_break(182)
+  _ = type_lines(edit session, "next,1,1,1,1,1")
   expect session.answer("odds")[1]
     == "  2  jab: lands on 5 of 8, locks with 1, +0.1 paces, +0.0 hearts"
   expect session.answer("help")[0].contains("bruises included, though Basalt seldom plays one")
 }
 
 test "between bouts, odds is refused as a move is" {
-  var session = session_in_a_break()
+  var session = quick_game_in_first_break()
   expect_refusal(edit session, "odds", "The bout is over. Type buy CARD, drop CARD or next.")
 }
 
@@ -266,7 +217,7 @@ fn read_tryout(line: Str) -> (F64, Text) {
 }
 
 test "try lists each order that you could place, with the best first" {
-  var session = season_four(clashes: 8)
+  var session = full_game_in_first_break(4)
   lines = session.answer("try")
   expect lines[0] == tryout_heading and session.answer("try") == lines
 
@@ -286,7 +237,7 @@ test "try lists each order that you could place, with the best first" {
 }
 
 test "a seed fixes the figures of try" {
-  var session = season_four(clashes: 8)
+  var session = full_game_in_first_break(4)
   expect session.answer("try").join("\n") == """
     Hearts a bout better than your deck as it is:
       +1.2  buy trip (4 ferns)
@@ -308,7 +259,7 @@ test "a seed fixes the figures of try" {
 }
 
 test "two seasons that reach the same decks get about the same figures" {
-  var session = real_session(each(71, 54), clashes: 8)
+  var session = full_game_in_first_break(each(71, 54))
   lines = session.answer("try")
   gains = Map.of(lines[1..].map(line => read_tryout(line)), ((gain, order)) => (order, gain))
   expect 0.9 <= gains["drop bruise (2 ferns)"] <= 1.9
@@ -321,9 +272,9 @@ test "in any break, other luck seldom moves an order's figure by more than 0.3" 
   set_time_limit(120s)
   var misses = 0
   for seed in 0..3 {
-    var session = real_session(u64(seed), clashes: 0), rng = random.new(seed)
+    var session = full_game(u64(seed)), rng = random.new(seed)
     for bouts in 1..=6 {
-      play_to_break(edit session, bouts)
+      play_until_bout_ends(edit session, bouts)
       orders = session.season.stalls.you.possible_orders(session.season.decks.cards(:you))
       plan = rng.sample(orders, 1)
       (one, _) = read_tryout(session.try_plan(plan)[1])
@@ -336,15 +287,9 @@ test "in any break, other luck seldom moves an order's figure by more than 0.3" 
   expect misses <= 2
 }
 
-// Always plays the first card and orders nothing, until this many bouts have ended.
-fn play_to_break(edit session: Session, bouts: Int) {
-  while session.season.outcomes.size < bouts {
-    _ = session.answer(if session.season.phase is :fighting { "1" } else { "next" })
-  }
-}
-
 test "the rival shops by 600 imagined bouts" {
-  var session = season_four(clashes: 7)
+  var session = full_game(4)
+  _ = type_lines(edit session, "1,1,1,1,1,1,1")
   lines = session.answer("1")
   expect lines.has("Basalt tried out 8 changes in 600 imagined bouts each, and")
   expect lines.has("  bought a trip (1.7 hearts a bout better)")
@@ -352,8 +297,8 @@ test "the rival shops by 600 imagined bouts" {
 
 test "a break says so when the rival learned nothing and ordered nothing" {
   set_time_limit(120s)
-  var session = real_session(2, clashes: 0), lines = List<Text>()
-  play_to_break(edit session, 5)
+  var session = full_game(2), lines = List<Text>()
+  play_until_bout_ends(edit session, 5)
   _ = session.answer("next")
   while session.season.phase is :fighting { lines = session.answer("1") }
   expect lines.join("\n").contains("""
@@ -367,7 +312,7 @@ test "a break says so when the rival learned nothing and ordered nothing" {
 }
 
 test "try gives a plan one line, with its orders and their total price" {
-  var session = season_four(clashes: 8)
+  var session = full_game_in_first_break(4)
   lines = session.answer("try buy ram drop bruise")
   expect lines.size == 2 and lines[0] == tryout_heading
 
@@ -380,7 +325,7 @@ test "try gives a plan one line, with its orders and their total price" {
 }
 
 test "plans that lead to the same deck get the same figure" {
-  var session = season_four(clashes: 8)
+  var session = full_game_in_first_break(4)
   (one, other) = each(
     ("try buy nudge buy trip", "try buy trip buy nudge"),
     ("try drop ram buy hook buy ram", "try buy hook"),
@@ -389,7 +334,7 @@ test "plans that lead to the same deck get the same figure" {
 }
 
 test "a plan gets the refusal of its first order that can't be placed" {
-  var session = season_four(clashes: 8)
+  var session = full_game_in_first_break(4)
   (plan, message) = each(
     ("drop bruise drop nudge", "A deck keeps at least 10 cards. Buy one first."),
     ("buy ram buy ram", "That card isn't on offer."),
@@ -403,8 +348,8 @@ test "a plan gets the refusal of its first order that can't be placed" {
 }
 
 test "a plan is checked and priced as if its orders were typed one by one" (seed: u64) {
-  var session = Session(seed, 1, tryout_effort: 1), rng = random.new(seed)
-  play_to_break(edit session, 1 + rng.below(6))
+  var session = quick_game(seed), rng = random.new(seed)
+  play_until_bout_ends(edit session, 1 + rng.below(6))
 
   var real = copy session, plan = ""
   loop {
@@ -412,7 +357,7 @@ test "a plan is checked and priced as if its orders were typed one by one" (seed
     card = named[rng.below(named.size)]
     is_a_mistake = rng.chance(0.1)
     buys = real.season.stalls.you.offers.has(card) != is_a_mistake
-    order = if buys { "buy {card.name}" } else { "drop {card.name}" }
+    order = Input.order(if buys { :buy(card) } else { :drop(card) }).line()
     plan += " {order}"
     placed = real.answer(order)
     if placed.size == 1 {
@@ -429,12 +374,12 @@ test "a plan is checked and priced as if its orders were typed one by one" (seed
 }
 
 test "outside a spar, there's nothing to stop" {
-  var session = season_four(clashes: each(0, 8))
+  var session = if each(true, false) { full_game(4) } else { full_game_in_first_break(4) }
   expect_refusal(edit session, "stop", "You aren't sparring.")
 }
 
 test "a spar uses the plan's deck, and stop returns to the break as it was" {
-  var session = season_four(clashes: 8)
+  var session = full_game_in_first_break(4)
   the_break = session.answer("")
   real_log = session.answer("log")
   opening = session.answer("spar buy ram drop bruise")
@@ -457,9 +402,9 @@ test "a spar uses the plan's deck, and stop returns to the break as it was" {
 }
 
 test "quit leaves a spar, and a second quit gives the real season's report" {
-  var session = season_four(clashes: 8), plain = copy session
+  var session = full_game_in_first_break(4), plain = copy session
   the_break = session.answer("")
-  for line in ["spar", "2"] { _ = session.answer(line) }
+  _ = type_lines(edit session, "spar,2")
   expect session.answer("quit")
     == ["Sparring over: paces 0-0, hearts 3-0. Nothing counts.", ""] + the_break
   expect not session.is_over() and the_break.has("You have 5 ferns. Dropping a card costs 2.")
@@ -478,7 +423,7 @@ fn finish_spar(edit session: Session) -> List<Text> {
 }
 
 test "a spar's screens and its score follow the cards that were played in it" {
-  var session = session_in_a_break(), verdicts = Set<bout.Verdict>()
+  var session = quick_game_in_first_break(), verdicts = Set<bout.Verdict>()
   the_break = session.answer("")
   for _ in 0..200 {
     var lines = session.answer("spar")
@@ -523,7 +468,9 @@ fn spar_score(paces: Both<Int>, hearts: Both<Int>) -> Text {
 }
 
 test "each spar is shuffled afresh, and the same lines deal the same spars" {
-  var session = session_in_a_break(), again = session_in_a_break(), openings = Set<List<Text>>()
+  var session = quick_game_in_first_break()
+  var again = quick_game_in_first_break()
+  var openings = Set<List<Text>>()
   figures = session.answer("try")
   for _ in 0..20 {
     opening = session.answer("spar")
@@ -536,78 +483,58 @@ test "each spar is shuffled afresh, and the same lines deal the same spars" {
 }
 
 test "after try and a whole spar, the season goes on as it would have" {
-  var session = season_four(clashes: 8), plain = copy session
-  for line in ["try", "spar"] { _ = session.answer(line) }
+  var session = full_game_in_first_break(4), plain = copy session
+  _ = type_lines(edit session, "try,spar")
   expect finish_spar(edit session).count(line => line.starts_with("Sparring over: ")) == 1
 
   opening = session.answer("next")
   expect opening == plain.answer("next") and opening[3] == "Clash 1 of 8.  Hearts: you 3, Basalt 12"
   expect session.season.decks.piles.you.hand == [:barge, :ram, :barge]
-  while not plain.is_over() {
-    line = if plain.season.phase is :fighting { "1" } else { "next" }
-    expect session.answer(line) == plain.answer(line)
-  }
-}
-
-// A move in a bout. In a break, it's a possible order, or else none.
-fn random_decision(season: Season, edit rng: random.Rng) -> Text? {
-  if season.phase is :fighting { return "{rng.between(1, 3)}" }
-  if rng.chance(0.3) { return none }
-
-  match try rng.choice(season.stalls.you.possible_orders(season.decks.cards(:you))) {
-    :buy(card) => "buy {card.name}"
-    :drop(card) => "drop {card.name}"
-  }
-}
-
-// A move in a bout. In a break, it's a possible order, undo or next.
-fn random_line(season: Season, edit rng: random.Rng) -> Text {
-  if season.phase is :shopping and rng.chance(0.2) { return "undo" }
-
-  random_decision(season, edit rng) else "next"
+  expect_same_ending(session, plain)
 }
 
 // Uses every practice command, and returns all that was printed. A spar may be stopped or finished.
 fn practice_at_random(edit session: Session, seed: u64) -> List<Text> {
-  var rng = random.new(seed), lines = List<Text>()
-  plan = random_decision(session.season, edit rng) else ""
-  for line in ["odds", "try", "try {plan}", "spar {plan}"] { lines += session.answer(line) }
+  var rng = random.new(seed)
+  input = random_input(session.season, edit rng)
+  plan = if input is :next { "" } else { input.line() }
+  var lines = type_lines(edit session, "odds,try,try {plan},spar {plan}")
   while session.spar is not none and rng.chance(0.9) {
-    for line in ["odds", "decks", "log", "{rng.between(1, 3)}"] { lines += session.answer(line) }
+    lines += type_lines(edit session, "odds,decks,log,{rng.between(1, 3)}")
   }
 
   lines + session.answer("stop")
 }
 
 test "a season is the same, line for line, with practice before every move" (seed: u64) {
-  var session = Session(seed, 1, tryout_effort: 1), plain = Session(seed, 1), rng = random.new(seed)
+  var session = quick_game(seed), plain = quick_game(seed), rng = random.new(seed)
   while not plain.is_over() {
     _ = practice_at_random(edit session, rng.next())
-    line = random_line(plain.season, edit rng)
+    line = random_input(plain.season, edit rng, may_undo: true).line()
     expect session.answer("log") == plain.answer("log")
       and session.answer(line) == plain.answer(line)
   }
 }
 
 test "practice prints the same, whatever the rival holds and whatever will be drawn" (seed: u64) {
-  var session = Session(seed, 1, tryout_effort: 1), rng = random.new(seed)
+  var session = quick_game(seed), rng = random.new(seed)
   while not session.is_over() {
     var other = copy session
     season.rearrange_secrets(edit other.season, edit rng)
     choices = rng.next()
     expect practice_at_random(edit session, choices) == practice_at_random(edit other, choices)
-    _ = session.answer(random_line(session.season, edit rng))
+    _ = session.answer(random_input(session.season, edit rng, may_undo: true).line())
   }
 }
 
 test "a spar's deal matches the next real one no more often than by chance" {
   var matches = 0
   for seed in 0..100 {
-    var session = Session(u64(seed), 1)
-    while session.season.phase is :fighting { _ = session.answer("1") }
+    var session = quick_game(u64(seed))
+    play_until_bout_ends(edit session, 1)
     _ = session.answer("spar")
     dealt = session.decks_in_play().piles
-    for line in ["stop", "next"] { _ = session.answer(line) }
+    _ = type_lines(edit session, "stop,next")
     matches += sides.Side.all.count(
       side => dealt.of(side).hand == session.season.decks.piles.of(side).hand
     )
@@ -617,17 +544,17 @@ test "a spar's deal matches the next real one no more often than by chance" {
 }
 
 test "undo is refused in a bout, with no order of yours, and with more words" {
-  var session = season_four(clashes: 0)
+  var session = full_game(4)
   expect_refusal(edit session, "undo", "Finish the bout first. Play 1, 2 or 3.")
 
-  session = season_four(clashes: 8)
+  session = full_game_in_first_break(4)
   expect_refusal(edit session, "undo", "There's nothing to undo.")
   expect session.season.decks.cards(:rival).has(:trip)
   expect_refusal(edit session, "undo ram", "That's no command or card. Type help for the commands.")
 }
 
 test "undo puts a card back on offer, in its old place and at its old price" {
-  var session = season_four(clashes: 8)
+  var session = full_game_in_first_break(4)
   the_break = session.answer("")
   _ = session.answer("buy ram")
   expect session.answer("undo") == ["You took back buy ram (1 fern).", ""] + the_break
@@ -646,7 +573,7 @@ test "undo puts a card back on offer, in its old place and at its old price" {
 }
 
 test "undo brings a dropped card back, and try gives the figures that it did before" {
-  var session = season_four(clashes: 8)
+  var session = full_game_in_first_break(4)
   figures = session.answer("try")
   _ = session.answer("drop nudge")
   expect session.answer("undo")[0] == "You took back drop nudge (2 ferns)."
@@ -656,8 +583,8 @@ test "undo brings a dropped card back, and try gives the figures that it did bef
 }
 
 test "undo takes orders back from the latest to the first, and skips one that was refused" {
-  var session = season_four(clashes: 8)
-  for line in ["buy hook", "buy ram", "drop jab"] { _ = session.answer(line) }
+  var session = full_game_in_first_break(4)
+  _ = type_lines(edit session, "buy hook,buy ram,drop jab")
   expect session.answer("buy toss") == ["You can't afford that. It costs 5 ferns."]
   for (order, ferns) in [
     ("drop jab (2 ferns)", 3),
@@ -672,26 +599,26 @@ test "undo takes orders back from the latest to the first, and skips one that wa
 }
 
 test "undo is refused in a spar, and skips a plan that was only practiced" {
-  var session = season_four(clashes: 8)
-  for line in ["buy ram", "try buy hook", "spar drop jab"] { _ = session.answer(line) }
+  var session = full_game_in_first_break(4)
+  _ = type_lines(edit session, "buy ram,try buy hook,spar drop jab")
   expect session.answer("undo") == ["Finish sparring first, or type stop."]
   _ = session.answer("stop")
   expect session.answer("undo")[0] == "You took back buy ram (1 fern)."
 }
 
 test "next makes a break's orders final" {
-  var session = season_four(clashes: 8)
-  for line in ["buy toss", "undo", "buy trip", "next"] { _ = session.answer(line) }
+  var session = full_game_in_first_break(4)
+  _ = type_lines(edit session, "buy toss,undo,buy trip,next")
   expect session.answer("decks")[0]
     == "Your 12 cards: nudge, jab, barge x2, hook, ram, sidestep x2, trip, strut x2, bruise"
 
-  while session.season.phase is :fighting { _ = session.answer("1") }
+  play_until_bout_ends(edit session, 2)
   expect session.season.stalls.you.ferns == 6
   expect_refusal(edit session, "undo", "There's nothing to undo.")
 }
 
 test "the next hand is the one that you'd have had without the orders that you took back" {
-  var session = season_four(clashes: 8)
+  var session = full_game_in_first_break(4)
   (lines, hand) = each(
     ("next", "barge ram barge"),
     ("buy ram,undo,next", "barge ram barge"),
@@ -700,17 +627,14 @@ test "the next hand is the one that you'd have had without the orders that you t
     ("buy trip,buy ram,undo,next", "sidestep strut hook"),
     ("drop nudge,buy hook,undo,undo,buy trip,next", "sidestep strut hook"),
   )
-  for line in lines.split(',') { _ = session.answer(line) }
+  _ = type_lines(edit session, lines)
   expect session.view().hand.map(card => card.name).join(" ") == hand
 }
 
 test "after an order and its undo, the rest of the season and its report are the same" {
-  var session = season_four(clashes: 8), plain = copy session
-  for line in [each("buy ram", "drop bruise"), "undo"] { _ = session.answer(line) }
-  while not plain.is_over() {
-    line = if plain.season.phase is :fighting { "1" } else { "next" }
-    expect session.answer(line) == plain.answer(line)
-  }
+  var session = full_game_in_first_break(4), plain = copy session
+  _ = type_lines(edit session, each("buy ram,undo", "drop bruise,undo"))
+  expect_same_ending(session, plain)
 }
 
 // In a break, mixes some orders and undos, until each of those orders has been taken back. Returns
@@ -720,25 +644,26 @@ fn slip_at_random(edit session: Session, edit rng: random.Rng) -> List<Text> {
 
   date = "Before bout {session.season.outcomes.size + 1}"
   var logged = List<Text>()
-  while random_decision(session.season, edit rng) is some(order) {
-    logged.push("{date}: {session.answer(order)[0]}")
+  while random_input(session.season, edit rng) is :order(order) {
+    line = Input.order(order).line()
+    logged.push("{date}: {session.answer(line)[0]}")
     if rng.chance(0.4) { logged += slip_at_random(edit session, edit rng) }
     _ = session.answer("undo")
-    logged.push("{date}: You took back {order}.")
+    logged.push("{date}: You took back {line}.")
   }
 
   logged
 }
 
 test "an order that was taken back leaves no trace but its two lines in the log" (seed: u64) {
-  var session = Session(seed, 1), plain = Session(seed, 1), rng = random.new(seed)
+  var session = quick_game(seed), plain = quick_game(seed), rng = random.new(seed)
   var diary = List<Text>()
   while not plain.is_over() {
     diary += slip_at_random(edit session, edit rng)
     expect session.answer("") == plain.answer("")
 
     changes_before = plain.season.decks.log.size
-    line = random_decision(plain.season, edit rng) else "next"
+    line = random_input(plain.season, edit rng).line()
     expect session.answer(line) == plain.answer(line)  // The last answer has the report.
     expect session.season.bout == plain.season.bout
     expect session.season.errands == plain.season.errands
@@ -749,11 +674,9 @@ test "an order that was taken back leaves no trace but its two lines in the log"
 }
 
 test "the log says which orders you took back, and the report only counts the others" {
-  var session = season_four(clashes: 8)
+  var session = full_game_in_first_break(4)
   log = session.answer("log")
-  for line in "drop bruise,undo,buy toss,undo,buy ram,drop ram,next".split(',') {
-    _ = session.answer(line)
-  }
+  _ = type_lines(edit session, "drop bruise,undo,buy toss,undo,buy ram,drop ram,next")
 
   expect log.last() == "Before bout 2: Basalt bought a trip."
   expect session.answer("log")
