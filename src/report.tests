@@ -49,7 +49,7 @@ test "the log keeps the date on which each change was made, all season" (
   decisions: List<Decision>,
 ) {
   var season = Season(seed, 3), diary = List<Text>(), bout_number = 1, was_shopping = false
-  play_out(edit season, decisions, (now, _) => {
+  play_out(edit season, decisions, now => {
     for change in now.decks.log[diary.size..] { diary.push(diary_entry(change, bout_number)) }
     if was_shopping and now.phase is :fighting { bout_number += 1 }
     was_shopping = now.phase is :shopping

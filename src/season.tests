@@ -4,35 +4,43 @@ fn finish_bout(edit season: Season) {
   while season.phase is :fighting { _ = season.play(0) }
 }
 
-// One decision of the player's. The slot is used during a bout, and the order during a break.
-// Without an order, it may be to undo.
-pub data Decision { slot: Slot, order: Order?, undoes: Bool }
+// One decision of the player's. It has a part for each phase, so any decision suits any turn.
+pub data Decision { in_a_bout: Slot, in_a_break: Visit }
+pub type Visit = buy(Card) | drop(Card) | undo | browse
 
-// Makes these decisions over and over. After each, `inspect` is given the season, and whether the
-// decision was to undo.
-pub fn play_out(edit season: Season, decisions: [Decision], inspect: fn(Season, Bool)) {
-  var turn = 0
+// Makes its decisions over and over, and leaves a break on every fourth turn.
+data Player { decisions: [Decision], turns: Size = 0 }
+
+fn Player.next_decision(self) -> Decision {
+  if @decisions.is_empty() { return Decision { in_a_bout: 0, in_a_break: :browse } }
+
+  @decisions[@turns % @decisions.size]
+}
+
+fn Player.take_turn(edit self, edit season: Season) {
+  decision = @next_decision()
+  @turns += 1
+  if season.phase is :fighting {
+    _ = season.play(decision.in_a_bout)
+    return
+  }
+
+  match decision.in_a_break {
+    :buy(card) => season.order(:buy(card)) catch _ {}
+    :drop(card) => season.order(:drop(card)) catch _ {}
+    :undo => _ = season.undo()
+    :browse => {}
+  }
+
+  if @turns % 4 == 0 { season.start_next_bout() }
+}
+
+// Plays the season to its end, and gives it to `inspect` after each turn.
+pub fn play_out(edit season: Season, decisions: [Decision], inspect: fn(Season)) {
+  var player = Player { decisions }
   while season.phase is not :over {
-    decision = if decisions.is_empty() {
-      Decision { slot: 0, order: none, undoes: false }
-    } else {
-      decisions[turn % decisions.size]
-    }
-
-    turn += 1
-    undoes = season.phase is :shopping and decision.order is none and decision.undoes
-    if season.phase is :fighting {
-      _ = season.play(decision.slot)
-    } else {
-      if decision.order is some(order) {
-        season.order(order) catch _ {}
-      }
-
-      if undoes { _ = season.undo() }
-      if turn % 4 == 0 { season.start_next_bout() }
-    }
-
-    inspect(season, undoes)
+    player.take_turn(edit season)
+    inspect(season)
   }
 }
 
@@ -68,7 +76,7 @@ fn deck_from_log(season: Season, side: Side) -> List<Card> {
 
 test "the log explains both decks all season" (seed: u64, decisions: List<Decision>) {
   var season = new_season(seed)
-  play_out(edit season, decisions, (now, _) => {
+  play_out(edit season, decisions, now => {
     for side in Side.all { expect now.decks.cards(side) == deck_from_log(now, side) }
   })
 
@@ -77,7 +85,7 @@ test "the log explains both decks all season" (seed: u64, decisions: List<Decisi
 
 test "each side has one bruise for a defeat, two for a rout, and no others" {
   var season = new_season(u64(each(0..20)))
-  play_out(edit season, [], (_, _) => {})
+  play_out(edit season, [], _ => {})
   for side in Side.all {
     defeats = season.outcomes.count(outcome => outcome.verdict == :win(side.other()))
     routs = season.outcomes.count(outcome => outcome.verdict == :rout(side.other()))
@@ -194,14 +202,16 @@ test "in every break, both sides get their offers and pay for what the log says 
 ) {
   var season = new_season(seed), stock_rng = random.stream(seed, 1)
   var purses = Both { you: Purse {}, rival: Purse {} }, breaks = 0, changes_read = 0
-  var your_earlier_purses = List<Purse>()
-  play_out(edit season, decisions, (now, undid) => {
-    if now.phase is :shopping and now.outcomes.size > breaks {
+  var your_earlier_purses = List<Purse>(), player = Player { decisions }
+  while season.phase is not :over {
+    undid = season.phase is :shopping and player.next_decision().in_a_break is :undo
+    player.take_turn(edit season)
+    if season.phase is :shopping and season.outcomes.size > breaks {
       breaks += 1
       your_earlier_purses.clear()
       stock = market.draw_stock(edit stock_rng)
-      purses.you.start_break(stock, now.bout.clashes.map(played => played.rival))
-      purses.rival.start_break(stock, now.bout.clashes.map(played => played.you))
+      purses.you.start_break(stock, season.bout.clashes.map(played => played.rival))
+      purses.rival.start_break(stock, season.bout.clashes.map(played => played.you))
     }
 
     if undid and your_earlier_purses.pop() is some(earlier) {
@@ -209,7 +219,7 @@ test "in every break, both sides get their offers and pay for what the log says 
       changes_read += 1  // The log's entry for an undo is no order.
     }
 
-    for change in now.decks.log[changes_read..] {
+    for change in season.decks.log[changes_read..] {
       if change is :purchase(:you, _, _) | :removal(:you, _, _) {
         your_earlier_purses.push(purses.you)
       }
@@ -218,14 +228,14 @@ test "in every break, both sides get their offers and pay for what the log says 
       if change is :removal(side, _, _) { purses.of(side).ferns -= 2 }
     }
 
-    changes_read = now.decks.log.size
+    changes_read = season.decks.log.size
     for side in Side.all {
-      stall = now.stalls.of(side)
+      stall = season.stalls.of(side)
       expect stall.ferns == purses.of(side).ferns
       expect Map.of(stall.offers, card => (card, stall.price(:buy(card)))) == purses.of(side).prices
-      expect now.decks.cards(side).size >= 10
+      expect season.decks.cards(side).size >= 10
     }
-  })
+  }
 
   expect breaks == 6
 }
