@@ -25,7 +25,7 @@ fn main() -> u8 {
   while not session.is_over() {
     line = input.read_line() catch e { return io.report(2, "locked-horns: {e}") }
     print(
-      if line is some(typed) { session.answer(typed.utf8_lossy()) } else { session.end_season() }
+      if line is some(typed) { session.answer(typed.utf8_lossy()) } else { session.end_early() }
     )
   }
 

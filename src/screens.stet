@@ -3,7 +3,7 @@ import ./bout { Bout, max_clashes, ring_radius }
 import ./cards { Card, listing }
 import ./decks { Decks }
 import ./figures
-import ./market { Order, Receipt, Stall }
+import ./market { Order, Receipt, Refusal, Stall }
 import ./narration { rival }
 import ./odds { Odds }
 import ./season { Season, bouts_in_a_season }
@@ -100,6 +100,15 @@ pub fn market(season: Season) -> List<Text> {
 }
 
 pub fn ferns(amount: Int) -> Text { amount.with_noun("fern", "ferns") }
+
+pub fn refusal(reason: Refusal) -> Text {
+  match reason {
+    :not_on_offer => "That card isn't on offer."
+    :not_in_deck => "That card isn't in your deck."
+    :deck_too_small => "A deck keeps at least {market.smallest_deck} cards. Buy one first."
+    :too_few_ferns(price) => "You can't afford that. It costs {ferns(price)}."
+  }
+}
 
 pub fn order_done(order: Order) -> Text {
   match order {

@@ -4,7 +4,7 @@ import ./cards { Card, listing }
 import ./commands { Command }
 import ./decks { Decks }
 import ./help
-import ./market { Order, Refusal }
+import ./market { Order }
 import ./narration
 import ./piles { Slot }
 import ./report
@@ -17,12 +17,12 @@ import ./spar { Spar }
 import ./tryouts
 import ./view { View }
 
-part isolation
+part isolation, proofs/what_a_line_does
 
 pub type Session {
   pub readonly season: Season,
   seed: u64,
-  has_quit: Bool = false,
+  has_ended_early: Bool = false,  // You quit, or the input ran out.
   // Every deck is tried with the same luck, so asking again gives the same figure.
   tryout_seed: u64,
   tryout_effort: Effort,
@@ -48,7 +48,7 @@ pub fn Session.new(
   }
 }
 
-pub fn Session.is_over(self) -> Bool { @has_quit or @season.phase is :over }
+pub fn Session.is_over(self) -> Bool { @has_ended_early or @season.phase is :over }
 
 pub fn Session.opening(self) -> List<Text> { [help.welcome(@seed)] + @bout_opening() }
 
@@ -82,7 +82,7 @@ pub fn Session.answer(edit self, line: Str) -> List<Text> {
   // No order is placed or taken back for you unless you typed it, and you only quit by saying so.
   claim before Season.order(_, order) { commands.parse(line) == :order(order) }
   claim before Season.undo(_) { commands.parse(line) == :undo }
-  claim @has_quit == (commands.parse(line) == :quit and old @spar is none)
+  claim @has_ended_early == (commands.parse(line) == :quit and old @spar is none)
 
   // You only spar by asking to, and you can always stop.
   claim if old @spar is none and @spar is not none { commands.parse(line) is some(:spar(_)) }
@@ -124,60 +124,16 @@ pub fn Session.answer(edit self, line: Str) -> List<Text> {
     :cards => help.card_list()
     :rules => [help.rules()]
     :help => [help.commands]
-    :quit => if is_sparring { @stop_spar() } else { @end_season() }
+    :quit => if is_sparring { @stop_spar() } else { @end_early() }
   }
 }
 
 // Ends the season early, even from a spar, and returns its report.
-pub fn Session.end_season(edit self) -> List<Text> {
+pub fn Session.end_early(edit self) -> List<Text> {
   claim @is_over()
 
-  @has_quit = true
+  @has_ended_early = true
   report.season_report(@season)
-}
-
-spec fn is_carried_out(command: Command, before: Season, after: Season) -> Bool {
-  hand = before.decks.piles.you.hand
-  stall = before.stalls.you
-  match (before.phase, command) {
-    (:fighting, :play_slot(slot)) => is_one_clash(hand[slot], before, after)
-    (:fighting, :play_card(card)) if hand.has(card) => is_one_clash(card, before, after)
-    (:shopping, :order(order)) if stall.accepts(before.decks.piles.you, order) => after.decks.log
-        == before.decks.log + [order.change(:you)]
-      and after.stalls.you.ferns == stall.ferns - stall.price(order)
-      and after.stalls.rival == before.stalls.rival
-    (:shopping, :undo) if before.receipts.last() is some(receipt) => after.decks.log
-        == before.decks.log + [receipt.order.undoing(:you)]
-      and after.stalls.you == receipt.stall
-      and after.stalls.rival == before.stalls.rival
-    (:shopping, :next) => after.phase is :fighting
-      and after.bout.clashes.is_empty()
-      and after.decks.log == before.decks.log
-      and after.stalls == before.stalls
-    else => identical(after, before)
-  }
-}
-
-// The game without any practice. Only a claim calls this.
-fn season_after(take played: Season, command: Command) -> Season {
-  match (played.phase, command) {
-    (:fighting, :play_slot(slot)) => _ = played.play(slot)
-    (:fighting, :play_card(card)) => if played.decks.piles.you.hand.find(card) is some(slot) {
-      _ = played.play(slot)
-    }
-    (:shopping, :order(order)) => played.order(order) catch _ {}
-    (:shopping, :undo) => _ = played.undo()
-    (:shopping, :next) => played.start_next_bout()
-    else => {}
-  }
-
-  played
-}
-
-spec fn is_one_clash(yours: Card, before: Season, after: Season) -> Bool {
-  after.bout.clashes.last() is some(played)
-    and played.you == yours
-    and after.bout.clashes == before.bout.clashes + [played]
 }
 
 fn Session.decks_in_play(self) -> read Decks {
@@ -223,7 +179,7 @@ fn Session.play_for_real(edit self, slot: Slot) -> List<Text> {
 fn Session.order(edit self, order: Order) -> List<Text> {
   require @season.phase is :shopping
 
-  @season.order(order) catch refusal { return [explain(refusal)] }
+  @season.order(order) catch refusal { return [screens.refusal(refusal)] }
   ["You {screens.order_done(order)}.", ""] + @prompt()
 }
 
@@ -242,7 +198,7 @@ fn Session.try_plan(self, plan: [Order]) -> List<Text> {
   stall = @season.stalls.you
   lists = @season.decks.lists()
   gain = tryouts.gain_of_plan(plan, stall, lists, @tryout_effort, @tryout_seed) catch refusal {
-    return [explain(refusal)]
+    return [screens.refusal(refusal)]
   }
 
   screens.plan_result(plan, gain, stall)
@@ -252,7 +208,10 @@ fn Session.start_spar(edit self, plan: [Order]) -> List<Text> {
   require @season.phase is :shopping
 
   lists = @season.decks.lists()
-  yours = @season.stalls.you.deck_after(lists.you, plan) catch refusal { return [explain(refusal)] }
+  yours = @season.stalls.you.deck_after(lists.you, plan) catch refusal {
+    return [screens.refusal(refusal)]
+  }
+
   @spar = Spar(Both { you: yours, rival: lists.rival }, edit @spar_rng)
   ["", "=== Sparring ===", ""] + @prompt()
 }
@@ -264,13 +223,4 @@ fn Session.stop_spar(edit self) -> List<Text> {
 
 fn Session.spar_ending(self, spar: Spar) -> List<Text> {
   [screens.sparring_over(spar.bout), ""] + screens.market(@season)
-}
-
-fn explain(refusal: Refusal) -> Text {
-  match refusal {
-    :not_on_offer => "That card isn't on offer."
-    :not_in_deck => "That card isn't in your deck."
-    :deck_too_small => "A deck keeps at least {market.smallest_deck} cards. Buy one first."
-    :too_few_ferns(price) => "You can't afford that. It costs {screens.ferns(price)}."
-  }
 }
