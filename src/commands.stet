@@ -16,11 +16,11 @@ pub type Command =
   | stop
   | look
   | decks
-  | log
-  | cards
-  | rules
-  | help
+  | page(Page)
   | quit
+
+// These read the same in a bout, a break or a spar.
+pub type Page = log | cards | rules | help
 
 // Returns none for a line that isn't a command.
 pub fn parse(line: Str) -> Command? {
@@ -36,10 +36,10 @@ pub fn parse(line: Str) -> Command? {
     ["spar", ..] => :spar(try parse_plan(words[1..]))
     ["stop"] => :stop
     ["decks" | "deck"] => :decks
-    ["log"] => :log
-    ["cards"] => :cards
-    ["rules"] => :rules
-    ["help" | "?"] => :help
+    ["log"] => :page(:log)
+    ["cards"] => :page(:cards)
+    ["rules"] => :page(:rules)
+    ["help" | "?"] => :page(:help)
     ["quit"] => :quit
     ["play", word] | [word] => parse_move(word)
     [_, _] => :order(try parse_order(words))

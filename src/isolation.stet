@@ -2,6 +2,8 @@
 // game calls none of this.
 part of session
 
+import ./view
+
 // Whether two sessions agree on all that practice may use. It says nothing of the rival's real
 // hand, either real draw order or the season's luck to come.
 spec fn look_alike(a: Session, b: Session) -> Bool {
@@ -19,7 +21,8 @@ spec fn look_alike(a: Session, b: Session) -> Bool {
 
 pub proof fn odds_keep_secrets(a: Session, b: Session) {
   require look_alike(a, b)
-  claim a.view() == b.view()
+  claim a.season.your_view() == b.season.your_view()
+  claim a.spar?.your_view() == b.spar?.your_view()
 
   view.rivals_hand_is_hidden(a.season.decks, b.season.decks, a.season.bout)
 }

@@ -13,8 +13,12 @@ import ./spar { Spar }
 import ./tryouts { Tryout }
 import ./view { View }
 
-pub fn bout_heading(season: Season) -> Text {
-  "=== Bout {season.outcomes.size + 1} of {bouts_in_a_season} ==="
+pub fn bout_opening(season: Season) -> List<Text> {
+  ["", "=== Bout {season.outcomes.size + 1} of {bouts_in_a_season} ===", ""] + clash(season)
+}
+
+pub fn break_opening(season: Season) -> List<Text> {
+  ["", "--- Between bouts ---", ""] + errands(season) + [""] + market(season)
 }
 
 pub fn hearts(season: Season) -> Text {
@@ -67,6 +71,8 @@ fn position(in_play: Decks, bout: Bout, score: Str) -> List<Text> {
   for slot, card in view.hand { lines.push("  {slot + 1}  {card_line(card)}") }
   lines
 }
+
+pub fn not_in_hand(card: Card) -> Text { "There's no {card.name} in your hand." }
 
 pub fn hand_odds(view: View) -> List<Text> {
   count = view.unseen.size
@@ -146,7 +152,7 @@ fn order_typed(order: Order) -> Text {
 }
 
 // What the last bout taught each side, and what the rival has done since.
-pub fn errands(season: Season) -> List<Text> {
+fn errands(season: Season) -> List<Text> {
   stalls = season.stalls
   var lines: List<Text> = [
     "You learned from {rival}: {listing(stalls.you.lessons)}",

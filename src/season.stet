@@ -284,6 +284,8 @@ pub fn Season.start_next_bout(edit self) {
   @phase = :fighting
 }
 
+pub fn Season.your_view(self) -> View { View(@decks, @bout, :you) }
+
 // The hearts that a side has won so far, including those in a bout that's still going on.
 pub fn Season.hearts(self, side: Side) -> Int {
   @outcomes.sum(outcome => outcome.bout.total_hearts(side))

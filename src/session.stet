@@ -1,8 +1,7 @@
 // Answers each line that the player types, with the lines to print.
 import random
-import ./cards { Card, listing }
-import ./commands { Command }
-import ./decks { Decks }
+import ./cards { Card }
+import ./commands { Command, Page }
 import ./help
 import ./market { Order }
 import ./narration
@@ -15,9 +14,10 @@ import ./sides { Both }
 import ./simulation { Effort }
 import ./spar { Spar }
 import ./tryouts
-import ./view { View }
 
 part isolation, proofs/what_a_line_does
+
+const not_sparring = "You aren't sparring."
 
 pub type Session {
   pub readonly season: Season,
@@ -50,7 +50,15 @@ pub fn Session.new(
 
 pub fn Session.is_over(self) -> Bool { @has_ended_early or @season.phase is :over }
 
-pub fn Session.opening(self) -> List<Text> { [help.welcome(@seed)] + @bout_opening() }
+pub fn Session.opening(self) -> List<Text> { [help.welcome(@seed)] + screens.bout_opening(@season) }
+
+// Ends the season early, even from a spar, and returns its report.
+pub fn Session.end_early(edit self) -> List<Text> {
+  claim @is_over()
+
+  @has_ended_early = true
+  report.season_report(@season)
+}
 
 pub fn Session.answer(edit self, line: Str) -> List<Text> {
   require not @is_over()
@@ -90,102 +98,115 @@ pub fn Session.answer(edit self, line: Str) -> List<Text> {
 
   command =
     commands.parse(line) else return ["That's no command or card. Type help for the commands."]
-  is_fighting = @season.phase is :fighting
-  is_sparring = @spar is not none
+
+  // This is the one place that asks whether you're in a spar, a bout or a break.
+  if @spar.take() is some(spar) {
+    @answer_in_spar(spar, command)
+  } else if @season.phase is :fighting {
+    @answer_in_bout(command)
+  } else {
+    @answer_in_break(command)
+  }
+}
+
+fn Session.answer_in_bout(edit self, command: Command) -> List<Text> {
+  require @season.phase is :fighting
+
   match command {
-    :play_slot(_) | :play_card(_) | :odds if not (is_fighting or is_sparring) => [
-      "The bout is over. Type buy CARD, drop CARD or next.",
-    ]
-    :order(_) | :undo | :next | :try_each | :try_plan(_) | :spar(_) if is_fighting => [
-      "Finish the bout first. Play 1, 2 or 3.",
-    ]
-    :order(_) | :undo | :next | :try_each | :try_plan(_) | :spar(_) if is_sparring => [
-      "Finish sparring first, or type stop.",
-    ]
     :play_slot(slot) => @play(slot)
     :play_card(card) => {
-      slot = @view().hand.find(card) else return ["There's no {card.name} in your hand."]
+      slot = @season.decks.piles.you.hand.find(card) else return [screens.not_in_hand(card)]
       @play(slot)
     }
+    :odds => screens.hand_odds(@season.your_view())
+    :look => screens.clash(@season)
+    :decks => screens.deck_lists(@season.decks, shows_discards: true)
+    :page(page) => @page(page)
+    :quit => @end_early()
+    :stop => [not_sparring]
+    :order(_) | :undo | :next | :try_each | :try_plan(_) | :spar(_) => [
+      "Finish the bout first. Play 1, 2 or 3.",
+    ]
+  }
+}
+
+fn Session.answer_in_break(edit self, command: Command) -> List<Text> {
+  require @season.phase is :shopping, @spar is none
+
+  match command {
     :order(order) => @order(order)
     :undo => @undo()
     :next => {
       @season.start_next_bout()
-      @bout_opening()
+      screens.bout_opening(@season)
     }
-    :odds => screens.hand_odds(@view())
     :try_each => @try_each()
     :try_plan(plan) => @try_plan(plan)
     :spar(plan) => @start_spar(plan)
-    :stop => @stop_spar()
-    :look => @prompt()
-    :decks => screens.deck_lists(@decks_in_play(), shows_discards: is_fighting or is_sparring)
+    :look => screens.market(@season)
+    :decks => screens.deck_lists(@season.decks, shows_discards: false)
+    :page(page) => @page(page)
+    :quit => @end_early()
+    :stop => [not_sparring]
+    :play_slot(_) | :play_card(_) | :odds => ["The bout is over. Type buy CARD, drop CARD or next."]
+  }
+}
+
+// The spar has been taken out of the session, and goes back unless this command ends it.
+fn Session.answer_in_spar(edit self, take spar: Spar, command: Command) -> List<Text> {
+  require @season.phase is :shopping, spar.bout.verdict() is none
+
+  lines: List<Text> = match command {
+    :play_slot(slot) => @play_in_spar(edit spar, slot)
+    :play_card(card) => match spar.decks.piles.you.hand.find(card) {
+      some(slot) => @play_in_spar(edit spar, slot)
+      none => [screens.not_in_hand(card)]
+    }
+    :odds => screens.hand_odds(spar.your_view())
+    :look => screens.sparring(spar)
+    :decks => screens.deck_lists(spar.decks, shows_discards: true)
+    :page(page) => @page(page)
+    :stop | :quit => return @spar_ending(spar)
+    :order(_) | :undo | :next | :try_each | :try_plan(_) | :spar(_) => [
+      "Finish sparring first, or type stop.",
+    ]
+  }
+
+  if spar.bout.verdict() is none { @spar = spar }
+  lines
+}
+
+fn Session.page(self, page: Page) -> List<Text> {
+  match page {
     :log => report.log(@season)
     :cards => help.card_list()
     :rules => [help.rules()]
     :help => [help.commands]
-    :quit => if is_sparring { @stop_spar() } else { @end_early() }
   }
 }
-
-// Ends the season early, even from a spar, and returns its report.
-pub fn Session.end_early(edit self) -> List<Text> {
-  claim @is_over()
-
-  @has_ended_early = true
-  report.season_report(@season)
-}
-
-fn Session.decks_in_play(self) -> read Decks {
-  if @spar is some(spar) { spar.decks } else { @season.decks }
-}
-
-fn Session.view(self) -> View { View(@decks_in_play(), @spar?.bout else @season.bout, :you) }
-
-fn Session.prompt(self) -> List<Text> {
-  if @spar is some(spar) { return screens.sparring(spar) }
-  if @season.phase is :fighting { screens.clash(@season) } else { screens.market(@season) }
-}
-
-fn Session.bout_opening(self) -> List<Text> { ["", screens.bout_heading(@season), ""] + @prompt() }
 
 fn Session.play(edit self, slot: Slot) -> List<Text> {
-  require @spar is not none or @season.phase is :fighting
-
-  var spar = @spar.take() else return @play_for_real(slot)
-  told = narration.tell_clash(spar.play(slot)) + [""]
-  if spar.bout.verdict() is not none {
-    return told + [screens.ring(spar.bout.lead(:you))] + @spar_ending(spar)
-  }
-
-  @spar = spar
-  told + @prompt()
-}
-
-fn Session.play_for_real(edit self, slot: Slot) -> List<Text> {
   require @season.phase is :fighting
 
-  var lines = narration.tell_clash(@season.play(slot))
-  if @season.bout.verdict() is some(verdict) {
-    lines += ["", screens.ring(@season.bout.lead(:you))] + narration.tell_verdict(verdict)
-    lines.push(screens.hearts(@season))
-    if @season.phase is :over { return lines + report.season_report(@season) }
-    lines += ["", "--- Between bouts ---", ""] + screens.errands(@season)
-  }
+  var lines = narration.tell_clash(@season.play(slot)) + [""]
+  verdict = @season.bout.verdict() else return lines + screens.clash(@season)
+  lines += [screens.ring(@season.bout.lead(:you))] + narration.tell_verdict(verdict)
+  lines.push(screens.hearts(@season))
+  if @season.phase is :over { return lines + report.season_report(@season) }
 
-  lines + [""] + @prompt()
+  lines + screens.break_opening(@season)
 }
 
 fn Session.order(edit self, order: Order) -> List<Text> {
   require @season.phase is :shopping
 
   @season.order(order) catch refusal { return [screens.refusal(refusal)] }
-  ["You {screens.order_done(order)}.", ""] + @prompt()
+  ["You {screens.order_done(order)}.", ""] + screens.market(@season)
 }
 
 fn Session.undo(edit self) -> List<Text> {
   receipt = @season.undo() else return ["There's nothing to undo."]
-  [screens.taken_back(receipt), ""] + @prompt()
+  [screens.taken_back(receipt), ""] + screens.market(@season)
 }
 
 fn Session.try_each(self) -> List<Text> {
@@ -212,13 +233,19 @@ fn Session.start_spar(edit self, plan: [Order]) -> List<Text> {
     return [screens.refusal(refusal)]
   }
 
-  @spar = Spar(Both { you: yours, rival: lists.rival }, edit @spar_rng)
-  ["", "=== Sparring ===", ""] + @prompt()
+  spar = Spar(Both { you: yours, rival: lists.rival }, edit @spar_rng)
+  lines = ["", "=== Sparring ===", ""] + screens.sparring(spar)
+  @spar = spar
+  lines
 }
 
-fn Session.stop_spar(edit self) -> List<Text> {
-  spar = @spar.take() else return ["You aren't sparring."]
-  @spar_ending(spar)
+fn Session.play_in_spar(self, edit spar: Spar, slot: Slot) -> List<Text> {
+  require spar.bout.verdict() is none
+
+  told = narration.tell_clash(spar.play(slot)) + [""]
+  if spar.bout.verdict() is none { return told + screens.sparring(spar) }
+
+  told + [screens.ring(spar.bout.lead(:you))] + @spar_ending(spar)
 }
 
 fn Session.spar_ending(self, spar: Spar) -> List<Text> {

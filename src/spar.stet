@@ -26,6 +26,8 @@ pub fn Spar.new(lists: Both<List<Card>>, edit rng: random.Rng) -> Spar {
   Spar { decks: Decks(lists, edit rng), rival_rng: random.new(rng.next()) }
 }
 
+pub fn Spar.your_view(self) -> View { View(@decks, @bout, :you) }
+
 // Reveals your card together with the rival's.
 pub fn Spar.play(edit self, slot: Slot) -> Both<Card> {
   require @bout.verdict() is none
