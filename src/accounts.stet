@@ -1,6 +1,7 @@
 // Sums up the log: for each card, how a deck got from its first count to its present one.
 import ./cards { Card }
 import ./decks { Change, Decks }
+import ./orders { Order }
 import ./sides { Side }
 
 pub data Account {
@@ -17,12 +18,16 @@ spec fn Account.net_change(self) -> Int { @bought - @dropped + @taken - @given +
 
 // Whether each figure counts its own kind of change.
 spec fn Account.tallies(self, log: [Change], side: Side, card: Card) -> Bool {
-  @bought == log.count_of(:purchase(side, card, :order)) - log.count_of(:removal(side, card, :undo))
-    and @dropped
-      == log.count_of(:removal(side, card, :order)) - log.count_of(:purchase(side, card, :undo))
+  @bought == still_standing(log, side, :buy(card))
+    and @dropped == still_standing(log, side, :drop(card))
     and @taken == log.count(change => change is :swap(given) and given.of(side.other()) == card)
     and @given == log.count(change => change is :swap(given) and given.of(side) == card)
     and @bruised == if card == :bruise { log.count_of(:bruise(side)) } else { 0 }
+}
+
+// How often the side placed this order, and didn't take it back.
+spec fn still_standing(log: [Change], side: Side, order: Order) -> Int {
+  log.count_of(:order(side, order)) - log.count_of(:undo(side, order))
 }
 
 pub fn Account.new(decks: Decks, side: Side, card: Card) -> Account {
@@ -41,18 +46,8 @@ pub fn Account.new(decks: Decks, side: Side, card: Card) -> Account {
     invariant account.tallies(decks.log[..at], side, card)
 
     match change {
-      :purchase(buyer, bought, :order) => if buyer == side and bought == card {
-        account.bought += 1
-      }
-      :removal(owner, removed, :order) => if owner == side and removed == card {
-        account.dropped += 1
-      }
-      :purchase(owner, restored, :undo) => if owner == side and restored == card {
-        account.dropped -= 1
-      }
-      :removal(buyer, returned, :undo) => if buyer == side and returned == card {
-        account.bought -= 1
-      }
+      :order(owner, order) => if owner == side { account.count_order(order, card, 1) }
+      :undo(owner, order) => if owner == side { account.count_order(order, card, -1) }
       :bruise(loser) => if loser == side and card == :bruise { account.bruised += 1 }
       :swap(given) => {
         if given.of(side) == card { account.given += 1 }
@@ -62,6 +57,11 @@ pub fn Account.new(decks: Decks, side: Side, card: Card) -> Account {
   }
 
   account
+}
+
+fn Account.count_order(edit self, order: Order, card: Card, times: Int) {
+  if order == :buy(card) { @bought += times }
+  if order == :drop(card) { @dropped += times }
 }
 
 // Whether there's anything to report of the card.

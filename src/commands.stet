@@ -1,6 +1,6 @@
 // Reads a line that the player typed.
 import ./cards { Card }
-import ./market { Order }
+import ./orders { Order }
 import ./piles { Slot }
 
 pub type Command =

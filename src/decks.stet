@@ -3,16 +3,15 @@
 import random
 import ./cards { Card }
 import ./clash
+import ./orders { Order }
 import ./piles { Piles, Slot, min_deck_size }
 import ./sides { Both, Side }
 
-// Whether a purchase or a removal is an order, or takes back the opposite one.
-pub type Cause = order | undo
-
+// An entry in the log.
 pub type Change =
-  | purchase(Side, Card, Cause)
-  | removal(Side, Card, Cause)
-  | swap(Both<Card>)  // The card that each side gave up.
+  | order(Side, Order)
+  | undo(Side, Order)  // The order that was taken back. Its own entry stays in the log.
+  | swap(Both<Card>)   // The card that each side gave up.
   | bruise(Side)
 
 pub type Decks {
@@ -33,8 +32,8 @@ pub spec fn Decks.bruises_taken(self, side: Side) -> Int { @log.count_of(:bruise
 // How many copies of the card this change adds to a side's deck, which is negative for a loss.
 pub spec fn Change.gain(self, side: Side, card: Card) -> Int {
   match self {
-    :purchase(buyer, bought, _) => Int(buyer == side and bought == card)
-    :removal(owner, removed, _) => -Int(owner == side and removed == card)
+    :order(owner, order) => if owner == side { order.gain(card) } else { 0 }
+    :undo(owner, order) => if owner == side { -order.gain(card) } else { 0 }
     :swap(given) => Int(given.of(side.other()) == card) - Int(given.of(side) == card)
     :bruise(loser) => Int(loser == side and card == :bruise)
   }
@@ -102,34 +101,33 @@ pub fn Decks.play(edit self, slots: Both<Slot>) -> Both<Card> {
 }
 
 pub fn Decks.purchase(edit self, side: Side, card: Card) {
-  claim @first == old @first and @log == old @log + [:purchase(side, card, :order)]
+  claim @first == old @first and @log == old @log + [:order(side, :buy(card))]
   claim @piles.of(side).size() == (old @piles).of(side).size() + 1
 
   @piles.of(side).add(card)
-  @log.push(:purchase(side, card, :order))
+  @log.push(:order(side, :buy(card)))
 }
 
 pub fn Decks.remove(edit self, side: Side, card: Card) {
   proved require @copies(side, card) > 0, @piles.of(side).size() > min_deck_size
-  claim @first == old @first and @log == old @log + [:removal(side, card, :order)]
+  claim @first == old @first and @log == old @log + [:order(side, :drop(card))]
   claim @piles.of(side).size() == (old @piles).of(side).size() - 1
 
   @piles.of(side).remove(card)
-  @log.push(:removal(side, card, :order))
+  @log.push(:order(side, :drop(card)))
 }
 
-// Puts back a side's earlier piles, with the shuffles that were to come. They must differ from the
-// present ones by just this change, which is logged.
-pub fn Decks.restore(edit self, side: Side, take earlier: Piles, change: Change) {
+// Takes an order back by restoring the side's earlier piles, with the shuffles that were to come.
+// They must differ from the present ones by just that order.
+pub fn Decks.undo(edit self, side: Side, order: Order, take earlier: Piles) {
   proved require every card: Card {
-    earlier.copies(card) == @copies(side, card) + change.gain(side, card)
-      and change.gain(side.other(), card) == 0
+    earlier.copies(card) == @copies(side, card) - order.gain(card)
   }
 
-  claim @first == old @first and @log == old @log + [change]
+  claim @first == old @first and @log == old @log + [:undo(side, order)]
 
   @piles.of(side) = earlier
-  @log.push(change)
+  @log.push(:undo(side, order))
 }
 
 pub fn Decks.bruise(edit self, side: Side) {

@@ -37,8 +37,7 @@ test "purchases, removals and bruises are logged in order" {
   decks.redeal()
   expect cards.listing(decks.cards(:you)) == "barge x5, charge"
   expect cards.listing(decks.cards(:rival)) == "strut x6, bruise"
-  expect decks.log
-    == [:purchase(:you, :charge, :order), :bruise(:rival), :removal(:you, :barge, :order)]
+  expect decks.log == [:order(:you, :buy(:charge)), :bruise(:rival), :order(:you, :drop(:barge))]
 }
 
 test "equal decks are shuffled apart, so the rival's own hand doesn't give yours away" {

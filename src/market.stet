@@ -2,7 +2,8 @@
 import random
 import ./bout { Bout }
 import ./cards { Card }
-import ./decks { Change, Decks }
+import ./decks { Decks }
+import ./orders { Order }
 import ./piles { Piles, min_deck_size }
 import ./sides { Both, Side }
 
@@ -15,36 +16,12 @@ pub const lesson_discount = 2
 const stock_size = 3
 const max_lessons = 2
 
-pub type Order = buy(Card) | drop(Card)
 pub type Refusal = not_on_offer | not_in_deck | deck_too_small | too_few_ferns(Int)
 
-pub fn Order.opposite(self) -> Order {
-  match self {
-    :buy(card) => :drop(card)
-    :drop(card) => :buy(card)
-  }
-}
-
-// The log's entry for this order, when this side places it.
-pub spec fn Order.change(self, side: Side) -> Change {
-  match self {
-    :buy(card) => :purchase(side, card, :order)
-    :drop(card) => :removal(side, card, :order)
-  }
-}
-
-// The log's entry for taking this order back.
-pub fn Order.undoing(self, side: Side) -> Change {
-  match self {
-    :buy(card) => :removal(side, card, :undo)
-    :drop(card) => :purchase(side, card, :undo)
-  }
-}
-
 // Whether this order turns the one deck into the other.
-spec fn Order.turns(self, before: Piles, after: Piles) -> Bool {
-  after.size() == before.size() + (if self is :buy(_) { 1 } else { -1 }) and every card: Card {
-    after.copies(card) == before.copies(card) + Int(self == :buy(card)) - Int(self == :drop(card))
+spec fn turns(order: Order, before: Piles, after: Piles) -> Bool {
+  after.size() == before.size() + (if order is :buy(_) { 1 } else { -1 }) and every card: Card {
+    after.copies(card) == before.copies(card) + Int(order == :buy(card)) - Int(order == :drop(card))
   }
 }
 
@@ -140,7 +117,7 @@ pub fn Stall.place(edit self, edit decks: Decks, side: Side, order: Order) {
   claim succeeds == (old self).accepts((old decks).piles.of(side), order)
   claim if fails { identical(self, old self) and identical(decks, old decks) }
   claim if succeeds { @ferns == old @ferns - (old self).price(order) }
-  claim if succeeds { decks.log == old decks.log + [order.change(side)] }
+  claim if succeeds { decks.log == old decks.log + [:order(side, order)] }
   claim if succeeds {
     every card: Card {
       @offers.has(card) == ((old @offers).has(card) and order != :buy(card))
@@ -148,7 +125,7 @@ pub fn Stall.place(edit self, edit decks: Decks, side: Side, order: Order) {
   }
 
   claim if succeeds {
-    order.turns((old decks).piles.of(side), decks.piles.of(side))
+    turns(order, (old decks).piles.of(side), decks.piles.of(side))
   }
 
   // Nothing is free.
@@ -176,7 +153,7 @@ pub fn Receipt.price(self) -> Int { @stall.price(@order) }
 
 // Whether this stall's ferns and this deck's cards are those that the order left.
 spec fn Receipt.leaves(self, stall: Stall, deck: Piles) -> Bool {
-  stall.ferns == @stall.ferns - @price() and @order.turns(@deck, deck)
+  stall.ferns == @stall.ferns - @price() and turns(@order, @deck, deck)
 }
 
 // Whether each order started from what the one before it left, and the last left this.

@@ -2,6 +2,7 @@
 import ./bout { Verdict, hearts_for_a_win }
 import ./cards { Card }
 import ./clash { Winnings }
+import ./orders { Order }
 import ./sides { Both, Side }
 
 pub const rival = "Basalt"
@@ -78,4 +79,21 @@ pub fn tell_verdict(verdict: Verdict) -> List<Text> {
     "{subject(winner)} {feat}, and won the bout and {hearts_for_a_win} hearts!",
     "{subject(loser)} limped off with {verdict.bruises(loser).with_noun("bruise", "bruises")}.",
   ]
+}
+
+// The screens and the log all word an order and its undo by these three.
+pub fn order_done(order: Order) -> Text {
+  match order {
+    :buy(card) => "bought a {card.name}"
+    :drop(card) => "dropped a {card.name}"
+  }
+}
+
+pub fn order_undone(order: Order) -> Text { "took back {order_typed(order)}" }
+
+pub fn order_typed(order: Order) -> Text {
+  match order {
+    :buy(card) => "buy {card.name}"
+    :drop(card) => "drop {card.name}"
+  }
 }

@@ -1,7 +1,7 @@
 // Helpers for the tests that play the game by typing lines: session.tests and session_*.tests.
 import random
 import ./cards { Card }
-import ./market { Order }
+import ./orders { Order }
 import ./piles { Slot }
 import ./season { Season }
 import ./session { Session }

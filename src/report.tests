@@ -66,12 +66,12 @@ fn diary_entry(change: Change, bout: Int) -> Text {
       "In bout {bout}: You swapped a {given.you.name} for Basalt's {given.rival.name}."
     :bruise(:you) => "After bout {bout}: You took a bruise."
     :bruise(:rival) => "After bout {bout}: Basalt took a bruise."
-    :purchase(:you, card, :order) => "Before bout {bout + 1}: You bought a {card.name}."
-    :purchase(:rival, card, :order) => "Before bout {bout + 1}: Basalt bought a {card.name}."
-    :removal(:you, card, :order) => "Before bout {bout + 1}: You dropped a {card.name}."
-    :removal(:rival, card, :order) => "Before bout {bout + 1}: Basalt dropped a {card.name}."
-    :purchase(_, card, :undo) => "Before bout {bout + 1}: You took back drop {card.name}."
-    :removal(_, card, :undo) => "Before bout {bout + 1}: You took back buy {card.name}."
+    :order(:you, :buy(card)) => "Before bout {bout + 1}: You bought a {card.name}."
+    :order(:rival, :buy(card)) => "Before bout {bout + 1}: Basalt bought a {card.name}."
+    :order(:you, :drop(card)) => "Before bout {bout + 1}: You dropped a {card.name}."
+    :order(:rival, :drop(card)) => "Before bout {bout + 1}: Basalt dropped a {card.name}."
+    :undo(_, :drop(card)) => "Before bout {bout + 1}: You took back drop {card.name}."
+    :undo(_, :buy(card)) => "Before bout {bout + 1}: You took back buy {card.name}."
   }
 }
 

@@ -3,9 +3,10 @@ import ./bout { Bout, max_clashes, ring_radius }
 import ./cards { Card, listing }
 import ./decks { Decks }
 import ./figures
-import ./market { Order, Receipt, Refusal, Stall }
-import ./narration { rival }
+import ./market { Receipt, Refusal, Stall }
+import ./narration { order_done, order_typed, order_undone, rival }
 import ./odds { Odds }
+import ./orders { Order }
 import ./season { Season, bouts_in_a_season }
 import ./sides { Both, Side }
 import ./simulation { Gain }
@@ -116,15 +117,10 @@ pub fn refusal(reason: Refusal) -> Text {
   }
 }
 
-pub fn order_done(order: Order) -> Text {
-  match order {
-    :buy(card) => "bought a {card.name}"
-    :drop(card) => "dropped a {card.name}"
-  }
-}
+pub fn placed(order: Order) -> Text { "You {order_done(order)}." }
 
 pub fn taken_back(receipt: Receipt) -> Text {
-  "You took back {order_typed(receipt.order)} ({ferns(receipt.price())})."
+  "You {order_undone(receipt.order)} ({ferns(receipt.price())})."
 }
 
 const tryout_heading = "Hearts a bout better than your deck as it is:"
@@ -142,13 +138,6 @@ pub fn plan_result(plan: [Order], gain: Gain, stall: Stall) -> List<Text> {
 fn gain_line(plan: [Order], gain: Gain, stall: Stall) -> Text {
   price = plan.sum(order => stall.price(order))
   "  {gain.figure().signed()}  {plan.map(order_typed).join(", ")} ({ferns(price)})"
-}
-
-fn order_typed(order: Order) -> Text {
-  match order {
-    :buy(card) => "buy {card.name}"
-    :drop(card) => "drop {card.name}"
-  }
 }
 
 // What the last bout taught each side, and what the rival has done since.

@@ -5,7 +5,8 @@ import ./accounts { Account }
 import ./bout { Bout, Verdict, max_clashes }
 import ./cards { Card }
 import ./decks { Change, Decks, swaps_in }
-import ./market { Order, Receipt, Stall }
+import ./market { Receipt, Stall }
+import ./orders { Order }
 import ./piles { Slot }
 import ./shopper { Errands }
 import ./sides { Both, Side }
@@ -216,7 +217,7 @@ pub fn Season.order(edit self, order: Order) {
   claim if fails { identical(self, old self) }
 
   // It's your deck that changes, and you who pay.
-  claim if succeeds { @decks.log == old @decks.log + [order.change(:you)] }
+  claim if succeeds { @decks.log == old @decks.log + [:order(:you, order)] }
   claim if succeeds { @stalls.you.ferns == stall.ferns - stall.price(order) }
   claim if succeeds {
     every card: Card {
@@ -255,7 +256,7 @@ pub fn Season.undo(edit self) -> Receipt? {
   // You get back what you paid and no more, and the card's move is logged.
   claim if result is some(undone) {
     @stalls.you.ferns == (old @stalls).you.ferns + undone.price()
-      and @decks.log == old @decks.log + [undone.order.undoing(:you)]
+      and @decks.log == old @decks.log + [:undo(:you, undone.order)]
   }
 
   // Nothing of the rival's changes, nor the score, nor the offers to come.
@@ -265,9 +266,7 @@ pub fn Season.undo(edit self) -> Receipt? {
 
   receipt = try @receipts.pop()
   @stalls.you = receipt.stall
-
-  // The log is never rewritten, so the card moves by a removal or a purchase of its own.
-  @decks.restore(:you, receipt.deck, receipt.order.undoing(:you))
+  @decks.undo(:you, receipt.order, receipt.deck)
   receipt
 }
 

@@ -57,8 +57,10 @@ fn deck_from_log(season: Season, side: Side) -> List<Card> {
   var entered = copy first_deck, left = List<Card>()
   for change in season.decks.log {
     match change {
-      :purchase(owner, card, _) => if owner == side { entered.push(card) }
-      :removal(owner, card, _) => if owner == side { left.push(card) }
+      :order(owner, :buy(card)) | :undo(owner, :drop(card)) => if owner == side {
+        entered.push(card)
+      }
+      :order(owner, :drop(card)) | :undo(owner, :buy(card)) => if owner == side { left.push(card) }
       :bruise(owner) => if owner == side { entered.push(:bruise) }
       :swap(given) => {
         left.push(if side == :you { given.you } else { given.rival })
@@ -220,12 +222,11 @@ test "in every break, both sides get their offers and pay for what the log says 
     }
 
     for change in season.decks.log[changes_read..] {
-      if change is :purchase(:you, _, _) | :removal(:you, _, _) {
-        your_earlier_purses.push(purses.you)
-      }
+      expect change is not :undo(_, _)
+      if change is :order(:you, _) { your_earlier_purses.push(purses.you) }
 
-      if change is :purchase(side, card, _) { purses.of(side).buy(card) }
-      if change is :removal(side, _, _) { purses.of(side).ferns -= 2 }
+      if change is :order(side, :buy(card)) { purses.of(side).buy(card) }
+      if change is :order(side, :drop(_)) { purses.of(side).ferns -= 2 }
     }
 
     changes_read = season.decks.log.size

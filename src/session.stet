@@ -3,8 +3,9 @@ import random
 import ./cards { Card }
 import ./commands { Command, Page }
 import ./help
-import ./market { Order }
+import ./market
 import ./narration
+import ./orders { Order }
 import ./piles { Slot }
 import ./report
 import ./screens
@@ -201,7 +202,7 @@ fn Session.order(edit self, order: Order) -> List<Text> {
   require @season.phase is :shopping
 
   @season.order(order) catch refusal { return [screens.refusal(refusal)] }
-  ["You {screens.order_done(order)}.", ""] + screens.market(@season)
+  [screens.placed(order), ""] + screens.market(@season)
 }
 
 fn Session.undo(edit self) -> List<Text> {

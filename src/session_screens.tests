@@ -54,10 +54,11 @@ test "you're told of every order that the rival places" {
     told = lines.filter(line => line.ends_with("hearts a bout better)"))
     lessons = session.season.stalls.rival.lessons
     logged = session.season.decks.log[changes_before..].filter_map(change => match change {
-      :purchase(:rival, card, _) if lessons.has(card) =>
+      :order(:rival, :buy(card)) if lessons.has(card) =>
         some("  bought a {card.name}, your own move (")
-      :purchase(:rival, card, _) => some("  bought a {card.name} (")
-      :removal(:rival, card, _) => some("  dropped a {card.name} (")
+      :order(:rival, :buy(card)) => some("  bought a {card.name} (")
+      :order(:rival, :drop(card)) => some("  dropped a {card.name} (")
+      :undo(_, _) => panic("nobody typed undo")
       else => none
     })
 

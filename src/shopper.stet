@@ -3,7 +3,8 @@
 import random
 import ./cards { Card }
 import ./decks { Change, Decks }
-import ./market { Order, Stall }
+import ./market { Stall }
+import ./orders { Order }
 import ./sides { Both }
 import ./simulation { Baseline, Effort }
 import ./tryouts { Tryout }
@@ -19,7 +20,9 @@ pub data Errands { placed: List<Tryout> = [], tried: Size = 0 }
 
 fn Errands.has(self, order: Order) -> Bool { @placed.any(tryout => tryout.order == order) }
 
-pub spec fn Errands.changes(self) -> [Change] { @placed.map(tryout => tryout.order.change(:rival)) }
+pub spec fn Errands.changes(self) -> [Change] {
+  @placed.map(tryout => :order(:rival, tryout.order))
+}
 
 pub spec fn Errands.cost(self, stall: Stall) -> Int {
   @placed.sum(tryout => stall.price(tryout.order))

@@ -1,7 +1,8 @@
 // Tries out orders in imagined bouts, for the player's `try`. It's given the lists of both decks,
 // and never where their cards lie.
 import ./cards { Card }
-import ./market { Order, Stall }
+import ./market { Stall }
+import ./orders { Order }
 import ./sides { Both }
 import ./simulation { Baseline, Effort, Gain }
 

@@ -15,13 +15,13 @@ pub fn undo_leaves_no_trace(
   var after = copy before
   after.order(order)
   _ = after.undo()
-  prove after.decks.log == before.decks.log + [order.change(:you), order.undoing(:you)]
+  prove after.decks.log == before.decks.log + [:order(:you, order), :undo(:you, order)]
   prove identical(after.decks.piles, before.decks.piles)
   is_reported_alike = Account(after.decks, side, card) == Account(before.decks, side, card)
   proof_only(
     is_reported_alike
       and identical(after, Season { ..before, decks: after.decks })
       and identical(after.decks.piles, before.decks.piles)
-      and after.decks.log == before.decks.log + [order.change(:you), order.undoing(:you)]
+      and after.decks.log == before.decks.log + [:order(:you, order), :undo(:you, order)]
   )
 }

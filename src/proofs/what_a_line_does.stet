@@ -9,11 +9,11 @@ spec fn is_carried_out(command: Command, before: Season, after: Season) -> Bool 
     (:fighting, :play_slot(slot)) => is_one_clash(hand[slot], before, after)
     (:fighting, :play_card(card)) if hand.has(card) => is_one_clash(card, before, after)
     (:shopping, :order(order)) if stall.accepts(before.decks.piles.you, order) => after.decks.log
-        == before.decks.log + [order.change(:you)]
+        == before.decks.log + [:order(:you, order)]
       and after.stalls.you.ferns == stall.ferns - stall.price(order)
       and after.stalls.rival == before.stalls.rival
     (:shopping, :undo) if before.receipts.last() is some(receipt) => after.decks.log
-        == before.decks.log + [receipt.order.undoing(:you)]
+        == before.decks.log + [:undo(:you, receipt.order)]
       and after.stalls.you == receipt.stall
       and after.stalls.rival == before.stalls.rival
     (:shopping, :next) => after.phase is :fighting
