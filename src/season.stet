@@ -1,7 +1,6 @@
 // A season of bouts, with a break for shopping between each and the next. The player's side is
 // driven by the methods here, and the computer answers for the rival.
 import random
-import ./accounts { Account }
 import ./bout { Bout, Verdict, max_clashes }
 import ./cards { Card }
 import ./decks { Change, Decks, swaps_in }
@@ -14,7 +13,7 @@ import ./simulation { Effort }
 import ./tactics
 import ./view { View }
 
-part secrecy, undoing
+part proofs/rival_cannot_peek_in_the_season, proofs/undo_leaves_no_trace
 
 pub const bouts_in_a_season = 7
 

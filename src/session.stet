@@ -16,7 +16,7 @@ import ./simulation { Effort }
 import ./spar { Spar }
 import ./tryouts
 
-part isolation, proofs/what_a_line_does
+part proofs/practice_keeps_secrets, proofs/what_a_line_does
 
 const not_sparring = "You aren't sparring."
 

@@ -9,6 +9,8 @@ import ./sides { Both }
 import ./tactics
 import ./view { View }
 
+part proofs/rival_cannot_peek_in_a_spar
+
 pub type Spar {
   pub readonly decks: Decks,
   pub readonly bout: Bout = Bout(),
@@ -42,18 +44,4 @@ pub fn Spar.play(edit self, slot: Slot) -> Both<Card> {
   played = @decks.play(Both { you: slot, rival })
   @bout.record(played)
   played
-}
-
-// The rival plays the same card in two spars that differ only in what you hold, the order of your
-// draw pile, the shuffles to come, and the card that you reveal. The game never calls this proof.
-pub fn rival_cannot_peek(take a: Spar, take b: Spar, slot_in_a: Slot, slot_in_b: Slot) -> Bool {
-  proved require a.bout.verdict() is none
-  proved require a.bout == b.bout and identical(a.rival_rng, b.rival_rng)
-  proved require a.decks.piles.rival.hand == b.decks.piles.rival.hand
-  proved require a.decks.piles.you.discards == b.decks.piles.you.discards
-  proved require every card: Card { a.decks.copies(:you, card) == b.decks.copies(:you, card) }
-  claim result
-
-  proof view.your_hand_is_hidden(a.decks, b.decks, a.bout)
-  a.play(slot_in_a).rival == b.play(slot_in_b).rival
 }

@@ -18,7 +18,7 @@ pub fn rival_cannot_peek(take a: Season, take b: Season, slot_in_a: Slot, slot_i
 
 // Whether two seasons have the same history, and the same luck to come for the stock and the
 // rival's choices. It says nothing of where anyone's cards lie, or how they'll be shuffled.
-spec fn look_alike(a: Season, b: Season) -> Bool {
+spec fn share_a_history(a: Season, b: Season) -> Bool {
   a.phase == b.phase
     and a.bout == b.bout
     and a.outcomes == b.outcomes
@@ -33,9 +33,9 @@ spec fn look_alike(a: Season, b: Season) -> Bool {
 }
 
 // Whether you also have the same discards and reveal the same card, against the same hand.
-spec fn clashes_look_alike(a: Season, b: Season, slot_in_a: Slot, slot_in_b: Slot) -> Bool {
+spec fn face_the_same_clash(a: Season, b: Season, slot_in_a: Slot, slot_in_b: Slot) -> Bool {
   a.phase is :fighting
-    and look_alike(a, b)
+    and share_a_history(a, b)
     and a.decks.piles.rival.hand == b.decks.piles.rival.hand
     and a.decks.piles.you.discards == b.decks.piles.you.discards
     and a.decks.piles.you.hand[slot_in_a] == b.decks.piles.you.hand[slot_in_b]
@@ -45,40 +45,40 @@ spec fn clashes_look_alike(a: Season, b: Season, slot_in_a: Slot, slot_in_b: Slo
 // from them, whatever else you hold, however your draw pile is ordered and however it will be
 // shuffled.
 pub proof fn rival_shops_blind(a: Season, b: Season, slot_in_a: Slot, slot_in_b: Slot) {
-  require clashes_look_alike(a, b, slot_in_a, slot_in_b)
+  require face_the_same_clash(a, b, slot_in_a, slot_in_b)
   claim if after_play(a, slot_in_a) returns next_a and after_play(b, slot_in_b) returns next_b {
-    look_alike(next_a, next_b)
+    share_a_history(next_a, next_b)
   }
 
-  fights_look_alike(a, b, slot_in_a, slot_in_b)
+  fight_keeps_history_shared(a, b, slot_in_a, slot_in_b)
   if after_fight(a, slot_in_a) returns next_a and after_fight(b, slot_in_b) returns next_b {
-    markets_look_alike(next_a, next_b)
+    market_keeps_history_shared(next_a, next_b)
     if after_opening_market(next_a) returns open_a and after_opening_market(next_b) returns open_b {
-      errands_look_alike(open_a, open_b)
+      errands_keep_history_shared(open_a, open_b)
     }
   }
 }
 
-proof fn fights_look_alike(a: Season, b: Season, slot_in_a: Slot, slot_in_b: Slot) {
-  require clashes_look_alike(a, b, slot_in_a, slot_in_b)
+proof fn fight_keeps_history_shared(a: Season, b: Season, slot_in_a: Slot, slot_in_b: Slot) {
+  require face_the_same_clash(a, b, slot_in_a, slot_in_b)
   claim if after_fight(a, slot_in_a) returns next_a and after_fight(b, slot_in_b) returns next_b {
-    look_alike(next_a, next_b)
+    share_a_history(next_a, next_b)
   }
 
   view.your_hand_is_hidden(a.decks, b.decks, a.bout)
 }
 
-proof fn markets_look_alike(a: Season, b: Season) {
-  require look_alike(a, b)
+proof fn market_keeps_history_shared(a: Season, b: Season) {
+  require share_a_history(a, b)
   claim if after_opening_market(a) returns next_a and after_opening_market(b) returns next_b {
-    look_alike(next_a, next_b) and next_a.stalls == next_b.stalls
+    share_a_history(next_a, next_b) and next_a.stalls == next_b.stalls
   }
 }
 
-proof fn errands_look_alike(a: Season, b: Season) {
-  require look_alike(a, b) and a.stalls == b.stalls
+proof fn errands_keep_history_shared(a: Season, b: Season) {
+  require share_a_history(a, b) and a.stalls == b.stalls
   claim if after_errands(a) returns next_a and after_errands(b) returns next_b {
-    look_alike(next_a, next_b)
+    share_a_history(next_a, next_b)
   }
 
   same_log_same_cards(a.decks, b.decks, :you)

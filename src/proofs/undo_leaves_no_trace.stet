@@ -1,7 +1,12 @@
 // A proof about an order and its undo together. The game calls none of this.
 part of season
 
+import ../accounts { Account }
+
 // They leave two entries in the log, and all else as it was, including the report's counts.
+//
+// `side` and `card` have nothing to do with the order. They pick a row of the report, so the proof
+// covers every row. With an `every` in their place, the prover can't tell that Account.new returns.
 pub fn undo_leaves_no_trace(
   before: Season,
   order: Order,

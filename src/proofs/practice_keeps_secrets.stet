@@ -2,11 +2,11 @@
 // game calls none of this.
 part of session
 
-import ./view
+import ../view
 
 // Whether two sessions agree on all that practice may use. It says nothing of the rival's real
 // hand, either real draw order or the season's luck to come.
-spec fn look_alike(a: Session, b: Session) -> Bool {
+spec fn agree_on_what_practice_uses(a: Session, b: Session) -> Bool {
   a.season.bout == b.season.bout
     and a.season.stalls.you == b.season.stalls.you
     and a.season.decks.first == b.season.decks.first
@@ -20,7 +20,7 @@ spec fn look_alike(a: Session, b: Session) -> Bool {
 }
 
 pub proof fn odds_keep_secrets(a: Session, b: Session) {
-  require look_alike(a, b)
+  require agree_on_what_practice_uses(a, b)
   claim a.season.your_view() == b.season.your_view()
   claim a.spar?.your_view() == b.spar?.your_view()
 
@@ -28,7 +28,7 @@ pub proof fn odds_keep_secrets(a: Session, b: Session) {
 }
 
 pub proof fn tryouts_keep_secrets(a: Session, b: Session, plan: List<Order>) {
-  require look_alike(a, b)
+  require agree_on_what_practice_uses(a, b)
   claim a.try_each() == b.try_each()
   claim a.try_plan(plan) == b.try_plan(plan)
 
@@ -38,7 +38,9 @@ pub proof fn tryouts_keep_secrets(a: Session, b: Session, plan: List<Order>) {
 
 // Both get the same spar, with the same luck to come. A spar is played without the season.
 pub fn spars_keep_secrets(take a: Session, take b: Session, plan: [Order]) -> ProofOnly<Bool> {
-  proved require look_alike(a, b) and a.season.phase is :shopping and b.season.phase is :shopping
+  proved require agree_on_what_practice_uses(a, b)
+    and a.season.phase is :shopping
+    and b.season.phase is :shopping
   claim result
 
   proof season.same_log_same_cards(a.season.decks, b.season.decks, :you)
