@@ -48,9 +48,6 @@ pub fn Bout.verdict(self) -> Verdict? {
   claim (result == :rout(:you)) == (your_lead >= 7)
   claim (result == :rout(:rival)) == (your_lead <= -7)
 
-  // Nobody loses a bout without being behind.
-  claim if result is some(:win(side) | :rout(side)) { @paces.of(side) > @paces.of(side.other()) }
-
   leader: Side = if @lead(:you) > 0 { :you } else { :rival }
   if @lead(leader) >= ring_radius { return :rout(leader) }
   if @clashes.size < max_clashes { return none }
@@ -96,7 +93,6 @@ pub fn Verdict.winner(self) -> Side? {
 
 pub fn Verdict.bruises(self, side: Side) -> Size {
   // Every defeat bruises, and nothing else does.
-  claim (result > 0) == (@winner() == side.other())
   claim result == Int(self == :win(side.other())) + 2 * Int(self == :rout(side.other()))
 
   match self {

@@ -27,8 +27,6 @@ pub type Decks {
 
 pub spec fn Decks.copies(self, side: Side, card: Card) -> Int { @piles.of(side).copies(card) }
 
-pub spec fn Decks.bruises_taken(self, side: Side) -> Int { @log.count_of(:bruise(side)) }
-
 // How many copies of the card this change adds to a side's deck, which is negative for a loss.
 pub spec fn Change.gain(self, side: Side, card: Card) -> Int {
   match self {

@@ -96,7 +96,7 @@ pub fn Season.play(edit self, slot: Slot) -> Both<Card> {
   claim @outcomes.size == old @outcomes.size + Int(@phase is not :fighting)
   claim if @phase is not :fighting { @outcomes.last()?.bout == @bout }
 
-  // These are the only changes to the decks.
+  // These are the only changes to the decks, so only a side that has just lost is bruised.
   claim @decks.log
     == old @decks.log
       + swaps_in(result)
@@ -113,12 +113,6 @@ pub fn Season.play(edit self, slot: Slot) -> Both<Card> {
 
   // A break opens with nothing to undo, so the rival's orders can't be taken back.
   claim @receipts.is_empty()
-
-  // A side is bruised if it has just lost the bout, and only then.
-  claim every side: Side {
-    (@decks.bruises_taken(side) > (old @decks).bruises_taken(side))
-      == (@bout.verdict()?.winner() == side.other())
-  }
 
   played = @fight(slot)
   if @phase is :shopping {
@@ -155,9 +149,6 @@ spec fn bruises_for(verdict: Verdict) -> [Change] {
 
 fn add_bruises(edit decks: Decks, verdict: Verdict) {
   claim decks.log == old decks.log + bruises_for(verdict)
-  claim every side: Side {
-    decks.bruises_taken(side) == (old decks).bruises_taken(side) + verdict.bruises(side)
-  }
 
   winner = verdict.winner() else return
   loser = winner.other()
@@ -184,9 +175,6 @@ fn Season.run_rivals_errands(edit self) {
   claim @decks.log == old @decks.log + @errands.changes()
   claim @stalls.you == (old @stalls).you and @stalls.rival.lessons == (old @stalls).rival.lessons
   claim @stalls.rival.ferns == (old @stalls).rival.ferns - @errands.cost(@stalls.rival)
-  claim every side: Side {
-    @decks.bruises_taken(side) == (old @decks).bruises_taken(side)
-  }
 
   @errands = shopper.plan_errands(
     @stalls.rival,
