@@ -22,7 +22,6 @@
 - Basalt shops first, and you see what it did. It may turn a lesson down, and may save ferns even in the last break. There's no shopping after the last bout.
 - When moves of the same price could be learned, those that `cards` lists first are. Bruises can't be bought or learned, so a bout in which you play only bruises teaches Basalt nothing.
 - Each offer lasts for one break, and each side can buy it once.
-- Dropping any card costs two ferns, and is refused if the deck would have fewer than ten cards. Unspent ferns are kept.
 - A deck may be all copies of one card, such as ten bruises.
 
 **Practice**
@@ -35,7 +34,7 @@
 - A spar's last clash is followed by the ring, its score and the break, and `stop` by just the score and the break. The score includes the six hearts for a win, unless you stopped.
 
 **Commands and the report**
-- Commands ignore case and extra spaces. The same seed and the same lines give the same output.
+- Commands ignore case and extra spaces.
 - The end of the input ends the season, even in a spar, as `quit` does outside one: the report so far is printed, nobody is chosen, and the exit code is 0. Nothing is saved.
 - In the report, a card that you really bought and really dropped counts under both.
 - If hearts and wins are both level, Magnolia chooses neither.
