@@ -81,19 +81,21 @@ pub fn tell_verdict(verdict: Verdict) -> List<Text> {
   ]
 }
 
-// The screens and the log all word an order and its undo by these three.
-pub fn order_done(order: Order) -> Text {
-  match order {
-    :buy(card) => "bought a {card.name}"
-    :drop(card) => "dropped a {card.name}"
-  }
+// How the screens and the log word an order: as it's typed, once it's placed and once it's undone.
+pub data Wording { typed: Text, done: Text, undone: Text }
+
+fn Wording.new(command: Str, past_tense: Str, card: Card) -> Wording {
+  typed = "{command} {card.name}"
+  Wording { typed, done: "{past_tense} a {card.name}", undone: "took back {typed}" }
 }
 
-pub fn order_undone(order: Order) -> Text { "took back {order_typed(order)}" }
+// These are written at build time, since a long log is a third slower if each line builds its own.
+const purchases: List<Wording> = Card.all.map(card => Wording("buy", "bought", card))
+const removals: List<Wording> = Card.all.map(card => Wording("drop", "dropped", card))
 
-pub fn order_typed(order: Order) -> Text {
+pub fn wording(order: Order) -> read Wording {
   match order {
-    :buy(card) => "buy {card.name}"
-    :drop(card) => "drop {card.name}"
+    :buy(card) => purchases[Int(card)]
+    :drop(card) => removals[Int(card)]
   }
 }

@@ -2,7 +2,7 @@
 import ./accounts { Account }
 import ./cards { Card }
 import ./decks { Change, Decks }
-import ./narration { mate, name, order_done, order_undone, rival, subject }
+import ./narration { mate, name, rival, subject, wording }
 import ./screens
 import ./season { Outcome, Season }
 import ./sides { Side }
@@ -96,8 +96,8 @@ pub fn log(season: Season) -> List<Text> {
 
 fn log_line(change: Change, bout_number: Int) -> Text {
   match change {
-    :order(side, order) => "Before bout {bout_number}: {subject(side)} {order_done(order)}."
-    :undo(side, order) => "Before bout {bout_number}: {subject(side)} {order_undone(order)}."
+    :order(side, order) => "Before bout {bout_number}: {subject(side)} {wording(order).done}."
+    :undo(side, order) => "Before bout {bout_number}: {subject(side)} {wording(order).undone}."
     :swap(given) =>
       "In bout {bout_number}: You swapped a {given.you.name} for {rival}'s {given.rival.name}."
     :bruise(side) => "After bout {bout_number}: {subject(side)} took a bruise."

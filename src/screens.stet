@@ -4,7 +4,7 @@ import ./cards { Card, listing }
 import ./decks { Decks }
 import ./figures
 import ./market { Receipt, Refusal, Stall }
-import ./narration { order_done, order_typed, order_undone, rival }
+import ./narration { rival, wording }
 import ./odds { Odds }
 import ./orders { Order }
 import ./season { Season, bouts_in_a_season }
@@ -117,10 +117,10 @@ pub fn refusal(reason: Refusal) -> Text {
   }
 }
 
-pub fn placed(order: Order) -> Text { "You {order_done(order)}." }
+pub fn placed(order: Order) -> Text { "You {wording(order).done}." }
 
 pub fn taken_back(receipt: Receipt) -> Text {
-  "You {order_undone(receipt.order)} ({ferns(receipt.price())})."
+  "You {wording(receipt.order).undone} ({ferns(receipt.price())})."
 }
 
 const tryout_heading = "Hearts a bout better than your deck as it is:"
@@ -137,7 +137,8 @@ pub fn plan_result(plan: [Order], gain: Gain, stall: Stall) -> List<Text> {
 
 fn gain_line(plan: [Order], gain: Gain, stall: Stall) -> Text {
   price = plan.sum(order => stall.price(order))
-  "  {gain.figure().signed()}  {plan.map(order_typed).join(", ")} ({ferns(price)})"
+  typed = plan.map(order => wording(order).typed).join(", ")
+  "  {gain.figure().signed()}  {typed} ({ferns(price)})"
 }
 
 // What the last bout taught each side, and what the rival has done since.
@@ -157,7 +158,7 @@ fn errands(season: Season) -> List<Text> {
     }
 
     lines.push(
-      "  {order_done(tryout.order)}{source} ({tryout.gain.per_bout().to_fixed(1)} hearts a bout better)"
+      "  {wording(tryout.order).done}{source} ({tryout.gain.per_bout().to_fixed(1)} hearts a bout better)"
     )
   }
 
