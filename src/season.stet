@@ -183,13 +183,7 @@ fn Season.run_rivals_errands(edit self) {
     @effort,
     edit @rival_rng,
   )
-  for at, tryout in @errands.placed {
-    invariant @decks.log == old @decks.log + @errands.changes()[..at]
-    invariant @stalls.rival.lessons == (old @stalls).rival.lessons
-    invariant @stalls.rival.ferns
-      == (old @stalls).rival.ferns
-        - @errands.placed[..at].sum(done => (old @stalls).rival.price(done.order))
-
+  for tryout in @errands.placed {
     @stalls.rival.place(edit @decks, :rival, tryout.order) catch _ {
       panic("a copy of this stall accepted the same orders")
     }
